@@ -1,0 +1,38 @@
+import ./fixtures { spot }
+
+test "a player waits, runs two legs and then stands still" {
+  var track = Track(spot(0, 0), 5000)
+  track.stand_until(1000)
+  track.run_to(spot(6, 8), 5000)
+  track.run_to(spot(6, 12), 2000)
+
+  expect track.end().time == 5000
+  expect track.position(0) == spot(0, 0) and track.position(1000) == spot(0, 0)
+  expect track.position(2000) == spot(3, 4)
+  expect track.position(4000) == spot(6, 10)
+  expect track.position(60_000) == spot(6, 12)
+}
+
+test "a run to where the player stands takes no time" {
+  var track = Track(spot(3, 3), 5000)
+  track.run_to(spot(3, 3), 5000)
+  expect track.end().time == 0
+}
+
+test "no two moments are farther apart than the player can run" (
+  start: Point,
+  speed: RunSpeed,
+  legs: List<(u8, Point)>,
+  time: u16,
+  later_by: u16,
+) {
+  var track = Track(start, speed)
+  for (pause, point) in legs {
+    track.stand_until(track.end().time + pause)
+    track.run_to(point, speed)
+  }
+
+  // Positions between waypoints are rounded to the micrometer.
+  moved = distance(track.position(time), track.position(Int(time) + later_by))
+  expect moved <= speed * later_by + 3
+}
