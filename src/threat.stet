@@ -1,0 +1,70 @@
+// Whether a defender could get to a pass first.
+import ./ball { Flight }
+import ./geometry { Point, Time, distance, is_within, is_within_longer, meter, second }
+import ./track { Track }
+
+pub type Reaction = Int where 0 <= it <= 5 * second
+pub type Reach = Int where 0 <= it <= 5 * meter
+
+// After a kick, defenders carry on as they were for `reaction`. Then they can sprint straight to
+// any point, and take a ball that's within `reach` of them.
+pub data Defending { reaction: Reaction, reach: Reach }
+
+// A defender's try for the ball: they leave `from`, and the ball is at `at` after `elapsed`.
+// `miss` is how far short of it they fall.
+pub data Chance { from: Point, at: Point, elapsed: Time, miss: Int }
+
+pub fn Chance.intercepts(self) -> Bool { @miss <= 0 }
+
+// The defender can touch the ball when it has traveled for `elapsed`.
+pub spec fn can_touch(defender: Track, flight: Flight, defending: Defending, elapsed: Int) -> Bool {
+  ball = flight.position(elapsed)
+  if elapsed <= defending.reaction {
+    is_within(defender.position(flight.kick.time + elapsed), ball, defending.reach)
+  } else {
+    is_within(
+      defender.position(flight.kick.time + defending.reaction),
+      ball,
+      defending.reach + defender.top_speed * (elapsed - defending.reaction),
+    )
+  }
+}
+
+fn chance_at(defender: Track, flight: Flight, defending: Defending, elapsed: Time) -> Chance {
+  require elapsed <= flight.duration
+  claim result.intercepts() == can_touch(defender, flight, defending, elapsed)
+  claim result.elapsed == elapsed
+
+  unaware = min(elapsed, defending.reaction)
+  from = defender.position(flight.kick.time + unaware)
+  at = flight.position(elapsed)
+  cover = defending.reach + defender.top_speed * (elapsed - unaware)
+  gap = distance(from, at)
+  prove if gap <= cover { is_within(from, at, cover) } by { is_within_longer(from, at, gap, cover) }
+  prove if is_within(from, at, cover) { gap <= cover }
+  Chance { from, at, elapsed, miss: gap - cover }
+}
+
+// Returns the defender's first chance to intercept, or if there's none, their nearest miss. A
+// defender who gets there just as the receiver does counts as intercepting.
+pub fn best_chance(defender: Track, flight: Flight, defending: Defending) -> Chance {
+  claim result.elapsed <= flight.duration
+  claim if result.intercepts() {
+    can_touch(defender, flight, defending, result.elapsed)
+  } else {
+    every elapsed in 0..flight.duration + 1 { not can_touch(defender, flight, defending, elapsed) }
+  }
+
+  var best = chance_at(defender, flight, defending, 0)
+  if best.intercepts() { return best }
+  for elapsed in 1..flight.duration + 1 {
+    invariant not best.intercepts() and best.elapsed <= flight.duration
+    invariant every sooner in 0..elapsed { not can_touch(defender, flight, defending, sooner) }
+
+    chance = chance_at(defender, flight, defending, elapsed)
+    if chance.intercepts() { return chance }
+    if chance.miss < best.miss { best = chance }
+  }
+
+  best
+}

@@ -1,0 +1,58 @@
+import ./ball { Kick }
+import ./fixtures { spot }
+import ./track { RunSpeed }
+
+// It rolls 10 t - t² meters along y = 20, and is received after 3 seconds at x = 31.
+const flight = Flight {
+  kick: Kick { from: spot(10, 20), time: 1000, speed: 10_000, slowing: 2000 },
+  to: spot(31, 20),
+  duration: 3000,
+}
+
+const usual = Defending { reaction: 250, reach: meter / 2 }
+const instant = Defending { reaction: 0, reach: 0 }
+
+test "a defender near the line cuts the pass out" {
+  chance = best_chance(Track(spot(26, 24), 5000), flight, usual)
+  expect chance.intercepts() and chance.from == spot(26, 24)
+  expect chance.at.y == 20 * meter and 20 * meter < chance.at.x < 26 * meter
+}
+
+test "a defender who's too far away misses by what's left" {
+  chance = best_chance(Track(spot(51, 20), 4000), flight, instant)
+  expect chance == Chance { from: spot(51, 20), at: spot(31, 20), elapsed: 3000, miss: 8 * meter }
+}
+
+test "a tie with the receiver counts, and reaction time can lose it" {
+  defender = Track(spot(43, 20), 4000)
+  expect best_chance(defender, flight, instant).intercepts()
+  expect not best_chance(defender, flight, Defending { reaction: 1, reach: 0 }).intercepts()
+}
+
+test "a defender in the way blocks the ball before they've reacted" {
+  chance = best_chance(Track(spot(11, 20), 100), flight, usual)
+  expect chance.intercepts() and chance.elapsed < usual.reaction
+}
+
+test "a defender starts from where their own run has taken them" {
+  var defender = Track(spot(26, 26), 2000)
+  expect not best_chance(defender, flight, usual).intercepts()
+  defender.run_to(spot(26, 22), 2000)
+  expect best_chance(defender, flight, usual).intercepts()
+}
+
+test "a defender whose own run crosses the ball is never called safe" (
+  start: Point,
+  goal: u8,
+  speed: RunSpeed,
+  defending: Defending,
+) {
+  var defender = Track(Point { x: start.x / 5, y: start.y / 5 }, speed)
+  defender.run_to(spot(10 + goal % 22, 20), speed)
+  touches = any step in 0..=300 {
+    gap = distance(defender.position(1000 + step * 10), flight.position(step * 10))
+    gap + 3 <= defending.reach  // Positions are rounded to the micrometer.
+  }
+
+  if touches { expect best_chance(defender, flight, defending).intercepts() }
+}
