@@ -1,0 +1,77 @@
+import ./fixtures { spot }
+import ./geometry { meter }
+import ./threat { Defending }
+
+const squad = """
+  player Ana at 5,10 speed 5.5
+  player Ben at 15,5 speed 5
+  defender Dev at 10,12 speed 4
+
+  """
+
+// What's wrong with these lines, which start at line 4.
+fn complaint(lines: Str) -> Text {
+  _ = parse(squad + lines) catch e { return "{e.line else 0}: {e.message}" }
+  "none"
+}
+
+test "players, runs and passes are read" {
+  play = parse(squad + "run ana to 9,9 then 20,9 speed 3\nPASS Ana TO Ben kick 9 wait 0.4")
+  expect play.settings == Settings {}
+  expect play.players[2] == Player { name: "Dev", side: :defense, start: spot(10, 12), speed: 4000 }
+  run = Run { stops: [spot(9, 9), spot(20, 9)], speed: 3000 }
+  pass = Pass { receiver: 1, kick: 9000 }
+  expect play.actions == [
+    Action { line: 4, player: 0, deed: :run(run), number: 1 },
+    Action { line: 5, player: 0, deed: :pass(pass), number: 1, wait: 400 },
+  ]
+}
+
+test "settings and players can come last, in a file from any editor" {
+  settings = "title One, two\r\npitch 60 by 40\r\nkick 14\r\nslowing 1.5\r\nreaction 0\r\nreach 1"
+  play = parse("\u{feff}pass Ana to Ben\r\nrun Ben to 60,40\r\n" + squad + settings)
+  expect play.settings == Settings {
+    title: "One, two",
+    length: 60 * meter,
+    width: 40 * meter,
+    kick: 14_000,
+    slowing: 1500,
+    defending: Defending { reaction: 0, reach: meter },
+  }
+
+  expect play.actions[0].deed == :pass(Pass { receiver: 1, kick: 14_000 })
+  expect play.actions[1].deed == :run(Run { stops: [spot(60, 40)], speed: 5000 })
+}
+
+test "names can be in any script, with any punctuation inside" {
+  for name in ["Zoë", "O'Neil", "Mary-Jo", "#9", "明", "to"] {
+    play = parse(squad + "player {name} at 1,1 speed 5\npass Ana to {name}")
+    expect play.players[3].name == name
+  }
+}
+
+test "only the player with the ball can pass, and only to a teammate" {
+  expect complaint("pass Ana to Ben\npass Ana to Ben")
+    == "5: Ana can't pass, since Ben has the ball"
+  expect complaint("pass Ana to Ana") == "4: Ana has to pass to somebody else"
+  expect complaint(each("pass Ana to Dev", "pass Dev to Ana"))
+    == "4: Dev is a defender, and can't pass or be passed to"
+}
+
+test "a run can't be faster than its player" {
+  expect complaint("run Ana to 1,1 speed 5.5\npass Ana to Ben") == "none"
+  expect complaint("run Ana to 1,1 speed 5.501") == "4: Ana can't run faster than 5.5 m/s"
+}
+
+test "other mistakes name their line" {
+  expect complaint("") == "0: a play needs a pass, such as \"pass Ana to Ben\""
+  expect complaint("pass Ana to Bo") == "4: no player is called Bo"
+  expect complaint("player ANA at 1,1 speed 5") == "4: two players are called ANA"
+  expect complaint("player A\u{7}a at 1,1 speed 5") == "4: a name can't have control characters"
+  expect complaint("run Ana to 40,25.5") == "4: 40,25.5 is off the pitch, which is 40 by 25"
+  expect complaint("pitch 12 by 20") == "2: 15,5 is off the pitch, which is 12 by 20"
+  expect complaint("kick 9\nkick 10") == "5: \"kick\" is given twice"
+  expect complaint("title") == "4: expected a title, but the line ends"
+  expect complaint("pass Ana Ben") == "4: expected \"to\", but found \"Ben\""
+  expect complaint("shoot Ana").starts_with("4: expected player, defender, run, pass, title, ")
+}
