@@ -1,10 +1,17 @@
 // Reads a play from its text. README.md describes the notation.
 import unicode
 import ./geometry { Point }
-import ./play { Action, Pass, Play, Player, PlayerId, Run, Settings, Side }
+import ./play {
+  Action, ActionId, Event, Pass, Play, Player, PlayerId, Run, Settings, Side, ordinal,
+}
 import ./words { Line, Mistake, thousandths }
 
 type Setting = title | pitch | kick | slowing | reaction | reach
+
+type Verb = starts | arrives | passes | receives
+
+// A cue as it's written. It may name an action that's farther down, so it's looked up at the end.
+data Cue { action: ActionId, player: PlayerId, verb: Verb, which: Int? }
 
 // What has been read so far.
 type Draft {
@@ -16,6 +23,7 @@ type Draft {
   run_counts: Map<PlayerId, Int> = Map(),
   pass_count: Int = 0,
   holder: PlayerId? = none,
+  cues: List<Cue> = [],
 }
 
 // Settings are read first and then players, so that those lines can be anywhere in the text.
@@ -37,6 +45,7 @@ pub fn parse(text: Str) -> Play {
     fail Mistake { line: none, message: "a play needs a pass, such as \"pass Ana to Ben\"" }
   }
 
+  draft.link_cues()
   Play { settings: draft.settings, players: draft.players, actions: draft.actions }
 }
 
@@ -107,6 +116,11 @@ fn Draft.read_name(self, edit line: Line) -> PlayerId {
 
 fn Draft.read_action(edit self, edit line: Line) {
   var action = if line.eat("run") { @read_run(edit line) } else { @read_pass(edit line) }
+  if line.eat("when") {
+    @cues.push(@read_cue(edit line))
+    while line.eat("and") { @cues.push(@read_cue(edit line)) }
+  }
+
   if line.eat("wait") { action.wait = line.amount(:wait) }
   line.finish()
   @actions.push(action)
@@ -156,4 +170,53 @@ fn Draft.read_attacker(self, edit line: Line) -> PlayerId {
   }
 
   id
+}
+
+fn Draft.read_cue(self, edit line: Line) -> Cue {
+  player = @read_name(edit line)
+  verb = Verb.from_name((line.peek() else "").lower_ascii())
+    else fail line.expected("starts, arrives, passes or receives")
+  line.keyword(verb.name)
+  which = parse_ordinal(line.peek() else "")
+  if which is some(number) { line.keyword(ordinal(number)) }
+  Cue { action: @actions.size, player, verb, which }
+}
+
+fn parse_ordinal(word: Str) -> Int? {
+  number = try word.first_bytes(max(word.size - 2, 0)).to_int()
+  if number >= 1 and word.equals_no_case_ascii(ordinal(number)) { number } else { none }
+}
+
+// Lists the times that each player does each thing, in order.
+fn Draft.events(self) -> Map<(PlayerId, Verb), List<Event>> {
+  var events = Map<(PlayerId, Verb), List<Event>>()
+  for id, action in @actions {
+    (first, last): ((PlayerId, Verb), (PlayerId, Verb)) = match action.deed {
+      :run(_) => ((action.player, :starts), (action.player, :arrives))
+      :pass(pass) => ((action.player, :passes), (pass.receiver, :receives))
+    }
+
+    events.get_or_insert(first, []).push(Event { action: id, phase: :start })
+    events.get_or_insert(last, []).push(Event { action: id, phase: :end })
+  }
+
+  events
+}
+
+fn Draft.link_cues(edit self) {
+  events = @events()
+  for cue in @cues {
+    line = @actions[cue.action].line
+    phrase = "{@players[cue.player].name} {cue.verb.name}"
+    choices = events.get((cue.player, cue.verb))
+      else fail Mistake { line, message: "\"{phrase}\" never happens in this play" }
+    times = choices.size.with_noun("time")
+    if cue.which is none and choices.size > 1 {
+      fail Mistake { line, message: "{phrase} {times}, so say which, as in \"{phrase} 2nd\"" }
+    }
+
+    event = choices.get((cue.which else 1) - 1)
+      else fail Mistake { line, message: "{phrase} only {times}" }
+    @actions[cue.action].cues.push(event)
+  }
 }

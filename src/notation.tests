@@ -75,3 +75,40 @@ test "other mistakes name their line" {
   expect complaint("pass Ana Ben") == "4: expected \"to\", but found \"Ben\""
   expect complaint("shoot Ana").starts_with("4: expected player, defender, run, pass, title, ")
 }
+
+test "a cue can name any event, even one that's farther down" {
+  play = parse(
+    squad + """
+      run Dev to 1,1 when Ana passes and Ben receives and ben STARTS and Ben arrives wait 1
+      run Ben to 2,2
+      pass Ana to Ben
+      """
+  )
+  expect play.actions[0].wait == 1000
+  expect play.actions[0].cues == [
+    Event { action: 2, phase: :start },
+    Event { action: 2, phase: :end },
+    Event { action: 1, phase: :start },
+    Event { action: 1, phase: :end },
+  ]
+}
+
+const three_passes = "pass Ana to Ben\npass Ben to Ana\npass Ana to Ben\n"
+
+test "a cue counts the times that its own player does the thing" {
+  play = parse(squad + three_passes + "run Dev to 1,1 when Ben receives 2nd and Ben passes 1st")
+  expect play.actions[3].cues
+    == [Event { action: 2, phase: :end }, Event { action: 1, phase: :start }]
+}
+
+test "a cue has to name exactly one event" {
+  start = three_passes + "run Dev to 1,1 when "
+  expect complaint(start + "Ben receives")
+    == "7: Ben receives 2 times, so say which, as in \"Ben receives 2nd\""
+  expect complaint(start + "Ben receives 3rd") == "7: Ben receives only 2 times"
+  expect complaint(start + "Ben receives 0th")
+    == "7: expected the end of the line, but found \"0th\""
+  expect complaint(start + "Ben arrives") == "7: \"Ben arrives\" never happens in this play"
+  expect complaint(start + "Ben shouts")
+    == "7: expected starts, arrives, passes or receives, but found \"shouts\""
+}

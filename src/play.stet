@@ -24,7 +24,33 @@ pub data Run { stops: List<Point>, speed: RunSpeed }
 pub data Pass { receiver: PlayerId, kick: KickSpeed }
 pub type Deed = run(Run) | pass(Pass)
 
-// `number` counts from 1, among the player's runs or among all the passes.
-pub data Action { line: Int, player: PlayerId, deed: Deed, number: Int, wait: Time = 0 }
+// A pass starts when it's kicked, and ends when it's received.
+pub type Phase = start | end
+pub data Event { action: ActionId, phase: Phase }
+
+// An action starts `wait` after its cues, and the action before it, have all happened.
+pub data Action {
+  line: Int,
+  player: PlayerId,
+  deed: Deed,
+  number: Int,  // Counts from 1, among the player's runs or among all the passes.
+  cues: List<Event> = [],
+  wait: Time = 0,
+}
 
 pub data Play { settings: Settings, players: List<Player>, actions: List<Action> }
+
+pub fn ordinal(number: Int) -> Text {
+  suffix = match number % 10 {
+    _ if 11 <= number % 100 <= 13 => "th"
+    1 => "st"
+    2 => "nd"
+    3 => "rd"
+    else => "th"
+  }
+
+  "{number}{suffix}"
+}
+
+expect [1, 2, 3, 4, 11, 12, 13, 21, 112].map(n => ordinal(n)).join(" ")
+  == "1st 2nd 3rd 4th 11th 12th 13th 21st 112th"
