@@ -1,5 +1,82 @@
 // Helpers that several test files share.
 import ./geometry { Point, meter }
+import ./play { Action, Deed, Event, Pass, Phase, Play, Player, Run, Settings }
 
 // A point in whole meters.
 pub fn spot(x: Int, y: Int) -> Point { Point { x: x * meter, y: y * meter } }
+
+// Three attackers and a defender, on lines 1 to 4.
+pub const team = """
+  player Ana at 0,10 speed 5
+  player Ben at 16,10 speed 4
+  player Cal at 16,1 speed 5
+  defender Dev at 40,25 speed 3
+
+  """
+
+// The makings of a generated action. Each number is taken modulo its count of choices.
+pub data Step {
+  is_pass: Bool,
+  player: u8,
+  stops: [(u8, u8); 2],
+  pace: u8,
+  cues: [(u8, Phase)?; 2],
+  wait: u8,
+}
+
+fn spot_from(pair: (u8, u8)) -> Point { spot(pair.0 % 31, pair.1 % 21) }
+
+// Makes a play for three attackers and two defenders. Without `may_look_ahead`, cues only name
+// earlier actions, so they can't wait on each other.
+pub fn generated_play(starts: [(u8, u8); 5], steps: [Step], may_look_ahead: Bool) -> Play {
+  var play = Play { settings: Settings {}, players: [], actions: [] }
+  for id, start in starts {
+    play.players.push(Player {
+      name: "P{id}",
+      side: if id < 3 { :attack } else { :defense },
+      start: spot_from(start),
+      speed: 3000 + 777 * id,
+    })
+  }
+
+  var holder = 0, pass_count = 0, run_counts = [0; 5]
+  for id, step in steps {
+    choices = if may_look_ahead { steps.size } else { id }
+    var cues = List<Event>()
+    for cue in step.cues {
+      if choices > 0 and cue is some((action, phase)) {
+        cues.push(Event { action: action % choices, phase })
+      }
+    }
+
+    player = if step.is_pass { holder } else { Int(step.player) % 5 }
+    deed: Deed = if step.is_pass {
+      holder = (holder + 1 + Int(step.player) % 2) % 3
+      pass_count += 1
+      :pass(Pass { receiver: holder, kick: 16_000 - 40 * Int(step.pace) })
+    } else {
+      run_counts[player] += 1
+      stops = step.stops.map(stop => spot_from(stop))
+      :run(Run { stops, speed: play.players[player].speed - 7 * Int(step.pace) })
+    }
+
+    number = if step.is_pass { pass_count } else { run_counts[player] }
+    play.actions.push(Action { line: id + 1, player, deed, number, cues, wait: 7 * Int(step.wait) })
+  }
+
+  play
+}
+
+// What an event waits for, worked out slowly from README.md's words.
+pub fn needs_of(play: Play, event: Event) -> List<Event> {
+  if event.phase == :end { return [Event { ..event, phase: :start }] }
+  action = play.actions[event.action]
+  previous = play.actions[..event.action].find_last_where(other => match action.deed {
+    :run(_) => other.deed is :run(_) and other.player == action.player
+    :pass(_) => other.deed is :pass(_)
+  })
+
+  var needs = copy action.cues
+  if previous is some(id) { needs.push(Event { action: id, phase: :end }) }
+  needs
+}

@@ -54,3 +54,14 @@ pub fn ordinal(number: Int) -> Text {
 
 expect [1, 2, 3, 4, 11, 12, 13, 21, 112].map(n => ordinal(n)).join(" ")
   == "1st 2nd 3rd 4th 11th 12th 13th 21st 112th"
+
+// What messages and the picture call an action.
+pub fn Play.name_of(self, id: ActionId) -> Text {
+  action = @actions[id]
+  player = @players[action.player].name
+  match action.deed {
+    :run(_) if action.number == 1 => "{player}'s run"
+    :run(_) => "{player}'s {ordinal(action.number)} run"
+    :pass(pass) => "pass {action.number} ({player} to {@players[pass.receiver].name})"
+  }
+}

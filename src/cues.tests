@@ -1,0 +1,87 @@
+import ./fixtures { Step, generated_play, needs_of, team }
+import ./notation
+import ./play { Phase }
+
+fn explanation(lines: Str) -> Text {
+  play = notation.parse(team + lines) catch e { panic("{e.message}") }
+  _ = agenda(play) catch e { return e.explain(play) }
+  "none"
+}
+
+test "a circle is named, without what's only stuck behind it" {
+  expect explanation("""
+    run Ben to 20,10 when Ben receives
+    pass Ana to Ben when Ben arrives
+    run Cal to 1,1 when Ana passes
+    """)
+    == """
+      these cues wait on each other:
+        line 5: Ben's run waits for pass 1 (Ana to Ben) to be received
+        line 6: pass 1 (Ana to Ben) waits for Ben's run to end
+      """
+}
+
+test "every circle is named, even one through a player's own runs or a cue on itself" {
+  expect explanation("""
+    run Cal to 1,1 when Cal starts 2nd
+    run Cal to 2,2
+    pass Ana to Ben when Ana passes
+    """)
+    == """
+      these cues wait on each other:
+        line 5: Cal's run waits for Cal's 2nd run to start
+        line 6: Cal's 2nd run waits for Cal's run to end
+      these cues wait on each other:
+        line 7: pass 1 (Ana to Ben) waits for pass 1 (Ana to Ben) to be kicked
+      """
+}
+
+test "a receiver can set off on the kick of their own pass" {
+  expect explanation("run Ben to 20,10 when Ana passes\npass Ana to Ben") == "none"
+}
+
+fn all_needs_of(play: Play, event: Event) -> Set<Event> {
+  var found = Set<Event>(), pending = needs_of(play, event)
+  while pending.pop() is some(next) {
+    if found.add(next) { pending.append(needs_of(play, next)) }
+  }
+
+  found
+}
+
+test "just the actions that wait for themselves are blamed" (
+  starts: [(u8, u8); 5],
+  steps: List<Step>,
+) {
+  play = generated_play(starts, steps.first_items(10), may_look_ahead: true)
+  var stuck = Set<Int>()
+  for action in 0..play.actions.size {
+    start = Event { action, phase: :start }
+    if all_needs_of(play, start).has(start) { _ = stuck.add(action) }
+  }
+
+  var blamed = Set<Int>()
+  _ = agenda(play) catch e {
+    expect not stuck.is_empty()
+    for circle in e.circles {
+      for wait in circle { _ = blamed.add(wait.action) }
+    }
+  }
+
+  expect blamed == stuck
+}
+
+test "events follow their needs, and a pass ends after all that doesn't need it" (
+  starts: [(u8, u8); 5],
+  steps: List<Step>,
+) {
+  play = generated_play(starts, steps.first_items(10), may_look_ahead: false)
+  order = agenda(play).order
+  expect order.size == 2 * play.actions.size and Set.of(order).size == order.size
+  for at, event in order {
+    expect needs_of(play, event).all(need => order[..at].has(need))
+    if event.phase == Phase.end and play.actions[event.action].deed is :pass(_) {
+      expect order[at + 1..].all(later => all_needs_of(play, later).has(event))
+    }
+  }
+}
