@@ -30,6 +30,10 @@ pub spec fn can_touch(defender: Track, flight: Flight, defending: Defending, ela
   }
 }
 
+pub spec fn never_touches(defender: Track, flight: Flight, defending: Defending) -> Bool {
+  every elapsed in 0..flight.duration + 1 { not can_touch(defender, flight, defending, elapsed) }
+}
+
 fn chance_at(defender: Track, flight: Flight, defending: Defending, elapsed: Time) -> Chance {
   require elapsed <= flight.duration
   claim result.intercepts() == can_touch(defender, flight, defending, elapsed)
@@ -52,7 +56,7 @@ pub fn best_chance(defender: Track, flight: Flight, defending: Defending) -> Cha
   claim if result.intercepts() {
     can_touch(defender, flight, defending, result.elapsed)
   } else {
-    every elapsed in 0..flight.duration + 1 { not can_touch(defender, flight, defending, elapsed) }
+    never_touches(defender, flight, defending)
   }
 
   var best = chance_at(defender, flight, defending, 0)

@@ -1,0 +1,76 @@
+// Judges one pass: whether it can get there, and who could cut it out.
+import ./ball { Flight, Kick }
+import ./geometry { Point }
+import ./play { Play, PlayerId }
+import ./threat { Chance, best_chance, can_touch, never_touches }
+import ./track { Track }
+
+pub data Threat { defender: PlayerId, chance: Chance }
+
+pub type Verdict =
+  // `nearest` is the defender who misses by least, if the play has any.
+  | safe(flight: Flight, nearest: Threat?)
+  // `threats` has each defender who could get there first, soonest first.
+  | risky(flight: Flight, threats: List<Threat>)
+  // `receiver_at` is where the receiver is when the ball would stop.
+  | unreachable(kick: Kick, receiver_at: Point)
+
+pub fn Verdict.flight(self) -> Flight? {
+  match self {
+    :safe(flight, _) | :risky(flight, _) => flight
+    :unreachable(_, _) => none
+  }
+}
+
+// `tracks` has a track for each player.
+pub fn judge(play: Play, tracks: [Track], kick: Kick, receiver: PlayerId) -> Verdict {
+  require tracks.size == play.players.size and receiver < tracks.size
+  claim result.flight() == kick.aim_at(tracks[receiver])
+
+  // A pass is never called safe if a defender could touch it.
+  claim if result is :safe(flight, _) {
+    every id in 0..tracks.size {
+      if play.players[id].side == :defense {
+        never_touches(tracks[id], flight, play.settings.defending)
+      }
+    }
+  }
+
+  // Nor is it called risky unless one could.
+  claim if result is :risky(flight, threats) {
+    threats.size > 0 and every threat in threats {
+      threat.defender < tracks.size
+        and play.players[threat.defender].side == :defense
+        and threat.chance.elapsed <= flight.duration
+        and can_touch(
+          tracks[threat.defender],
+          flight,
+          play.settings.defending,
+          threat.chance.elapsed,
+        )
+    }
+  }
+
+  flight = kick.aim_at(tracks[receiver])
+    else return :unreachable(kick, tracks[receiver].position(kick.time + kick.rolling_time()))
+
+  var threats = List<Threat>(), misses = List<Threat>()
+  for defender, player in play.players {
+    invariant threats.size > 0 or every id in 0..defender {
+      if play.players[id].side == :defense {
+        never_touches(tracks[id], flight, play.settings.defending)
+      }
+    }
+
+    if player.side == :attack { continue }
+    chance = best_chance(tracks[defender], flight, play.settings.defending)
+    threat = Threat { defender, chance }
+    if chance.intercepts() { threats.push(threat) } else { misses.push(threat) }
+  }
+
+  if threats.is_empty() {
+    return :safe(flight, misses.min_by(threat => threat.chance.miss))
+  }
+
+  :risky(flight, threats.sorted_by(threat => threat.chance.elapsed))
+}
