@@ -1,0 +1,108 @@
+import ./fixtures { Step, generated_play, needs_of, spot, team }
+import ./geometry { Point, distance }
+import ./notation
+import ./possession { Transfer }
+
+// With a kick of 10, the ball rolls 10 t - t² meters in t seconds.
+fn resolved(lines: Str) -> Timeline { resolve(notation.parse("{team}kick 10\n{lines}")) }
+
+fn Timeline.span(self, action: ActionId) -> (Time?, Time?) {
+  (@times.get(Event { action, phase: :start }), @times.get(Event { action, phase: :end }))
+}
+
+test "a run starts when a teammate receives, and the next pass finds it" {
+  timeline = resolved("""
+    pass Ana to Ben wait 0.5
+    run Cal to 25,10 when Ben receives wait 0.25
+    pass Ben to Cal when Cal arrives
+    """)
+  expect timeline.span(0) == (500, 2500)
+  expect timeline.span(1) == (2750, 5296)
+  expect timeline.span(2) == (5296, 6296)
+  expect timeline.ball.holder() == 2
+}
+
+test "a pass allows for a run that's cued while the ball is rolling" {
+  // Cal arrives after a second, and Ben then comes short: 10 t - t² = 16 - 4 (t - 1).
+  timeline = resolved("""
+    pass Ana to Ben
+    run Ben to 0,10 when Cal arrives
+    run Cal to 21,1
+    """)
+  expect timeline.span(0) == (0, 1615)
+  expect timeline.ball.transfers[0].flight.to == Point { x: 13_540_000, y: 10_000_000 }
+}
+
+test "a player can pass on the run" {
+  timeline = resolved("run Ana to 10,10\npass Ana to Ben wait 1.4")
+  expect timeline.ball.transfers[0].flight.kick.from == spot(7, 10)
+  expect timeline.span(1) == (1400, 2400)
+}
+
+test "after an unreachable pass the passer keeps the ball, and what waits for it is dropped" {
+  timeline = resolved("""
+    run Ben to 40,10 when Ana passes
+    pass Ana to Ben
+    run Cal to 1,1 when Ben receives
+    pass Ben to Cal
+    run Dev to 40,22 wait 30
+    """)
+  expect timeline.attempts.size == 1 and timeline.attempts[0].verdict is :unreachable(_, _)
+  expect timeline.ball.holder() == 0
+  expect timeline.span(0) == (0, 6000) and timeline.span(1) == (0, none)
+  expect timeline.span(2) == (none, none) and timeline.span(3) == (none, none)
+  expect timeline.span(4) == (30_000, 31_000)
+}
+
+// `last` is always a pass, so its `is_pass` is free to choose whether cues may look ahead.
+fn with_a_pass(starts: [(u8, u8); 5], last: Step, steps: [Step]) -> Play {
+  var all = copy steps.first_items(12)
+  all.push(Step { ..last, is_pass: true })
+  generated_play(starts, all, may_look_ahead: last.is_pass)
+}
+
+test "everyone goes just when their cues say" (
+  starts: [(u8, u8); 5],
+  last: Step,
+  steps: List<Step>,
+) {
+  play = with_a_pass(starts, last, steps)
+  timeline = resolve(play) catch _ { return }  // cues.tests checks which plays are refused.
+  for id, action in play.actions {
+    needs = needs_of(play, Event { action: id, phase: :start })
+    met = needs.filter_map(need => timeline.times.get(need))
+    (start, end) = timeline.span(id)
+    expect start
+      == if met.size == needs.size { some((met.max() else 0) + action.wait) } else { none }
+    if action.deed is :run(run) and start is some(set_off) {
+      track = timeline.tracks[action.player]
+      arrival = end else panic("a run that starts also ends")
+      var at = track.position(set_off), length = 0
+      for stop in run.stops { length += distance(replace(edit at, stop), stop) }
+      expect 0 <= arrival - set_off - length / run.speed <= run.stops.size
+      expect track.position(arrival) == at
+    }
+  }
+}
+
+// A pass is aimed before later runs are known, so this checks that they couldn't have mattered.
+test "each pass is judged as it would be with the whole play known" (
+  starts: [(u8, u8); 5],
+  last: Step,
+  steps: List<Step>,
+) {
+  play = with_a_pass(starts, last, steps)
+  timeline = resolve(play) catch _ { return }
+  for index, attempt in timeline.attempts {
+    passer = play.actions[attempt.action].player
+    time = timeline.time_of(Event { action: attempt.action, phase: :start })
+    from = timeline.tracks[passer].position(time)
+    kick = Kick { from, time, speed: attempt.pass.kick, slowing: 2000 }
+    expect attempt.verdict == judge(play, timeline.tracks, kick, attempt.pass.receiver)
+    if attempt.verdict.flight() is some(flight) {
+      expect timeline.ball.transfers[index]
+        == Transfer { from: passer, to: attempt.pass.receiver, flight }
+      expect timeline.span(attempt.action).1 == flight.arrival()
+    }
+  }
+}
