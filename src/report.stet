@@ -1,0 +1,74 @@
+// Says in words what happens to each pass.
+import ./geometry { Point, Time, distance, meter, second }
+import ./play { Event, Play }
+import ./timeline { Attempt, Timeline }
+import ./verdict { Verdict }
+
+pub fn seconds(time: Time) -> Text { "{(F64(time) / F64(second)).to_fixed(2)} s" }
+
+fn meters(length: Int) -> Text { (F64(length) / F64(meter)).to_fixed(1) }
+
+fn place(point: Point) -> Text { "{meters(point.x)},{meters(point.y)}" }
+
+// Rounds up, so that a miss never reads as 0.
+fn shortfall(length: Int) -> Text { "{meters(length.round_up(meter / 10))} m short" }
+
+pub fn label(verdict: Verdict) -> Str {
+  match verdict {
+    :safe(_, _) => "safe"
+    :risky(_, _) => "RISKY"
+    :unreachable(_, _) => "UNREACHABLE"
+  }
+}
+
+// Returns a sentence for each thing that's worth knowing about the pass.
+pub fn details(play: Play, attempt: Attempt) -> List<Text> {
+  var sentences = List<Text>()
+  if attempt.verdict.flight() is some(flight) {
+    kicked = "Kicked at {seconds(flight.kick.time)} from {place(flight.kick.from)}"
+    sentences.push("{kicked}, and received at {seconds(flight.arrival())} at {place(flight.to)}.")
+  }
+
+  match attempt.verdict {
+    :safe(_, nearest) => if nearest is some(threat) {
+      name = play.players[threat.defender].name
+      sentences.push("{name} comes nearest, and is {shortfall(threat.chance.miss)}.")
+    }
+    :risky(flight, threats) => for threat in threats {
+      name = play.players[threat.defender].name
+      time = seconds(flight.kick.time + threat.chance.elapsed)
+      sentences.push("{name} can cut it out at {time} at {place(threat.chance.at)}.")
+    }
+    :unreachable(kick, receiver_at) => {
+      passer = play.players[play.actions[attempt.action].player].name
+      receiver = play.players[attempt.pass.receiver].name
+      short = shortfall(distance(kick.from, receiver_at) - kick.range())
+      stop = "the ball would stop after {meters(kick.range())} m"
+      sentences.push("Kicked at {seconds(kick.time)}, {stop}, {short} of {receiver}.")
+      sentences.push("{passer} keeps the ball.")
+    }
+  }
+
+  sentences
+}
+
+// Names the runs and passes that an unreachable pass prevents.
+pub fn not_played(play: Play, timeline: Timeline) -> List<Text> {
+  var names = List<Text>()
+  for action in 0..play.actions.size {
+    if not timeline.times.has(Event { action, phase: :start }) { names.push(play.name_of(action)) }
+  }
+
+  names
+}
+
+pub fn summary(play: Play, timeline: Timeline) -> Text {
+  var lines = List<Text>()
+  for attempt in timeline.attempts {
+    lines.push("{play.name_of(attempt.action)}: {label(attempt.verdict)}")
+    for sentence in details(play, attempt) { lines.push("  {sentence}") }
+  }
+
+  for name in not_played(play, timeline) { lines.push("{name}: not played") }
+  lines.join("\n")
+}

@@ -1,0 +1,44 @@
+import ./fixtures { team }
+import ./notation
+import ./timeline { resolve }
+
+fn summary_of(lines: Str) -> Text {
+  play = notation.parse("{team}kick 10\n{lines}")
+  summary(play, resolve(play))
+}
+
+test "a safe pass says how near the defense came" {
+  // Dev is 28.3 m from Ben, and covers 0.5 + 3 × 1.75 of them.
+  expect summary_of("pass Ana to Ben") == """
+    pass 1 (Ana to Ben): safe
+      Kicked at 0.00 s from 0.0,10.0, and received at 2.00 s at 16.0,10.0.
+      Dev comes nearest, and is 22.6 m short.
+    """
+}
+
+test "a risky pass says who can cut it out, and where" {
+  // After a second the ball is at 9,10, and Eli has covered 0.5 + 4 × 0.75 m.
+  expect summary_of("defender Eli at 9,13.5 speed 4\npass Ana to Ben") == """
+    pass 1 (Ana to Ben): RISKY
+      Kicked at 0.00 s from 0.0,10.0, and received at 2.00 s at 16.0,10.0.
+      Eli can cut it out at 1.00 s at 9.0,10.0.
+    """
+}
+
+test "an unreachable pass says how short it falls, and what it prevents" {
+  expect summary_of("""
+    run Ben to 40,10
+    pass Ana to Ben
+    run Cal to 1,1 when Ben receives
+    pass Ben to Cal
+    """)
+    == """
+      pass 1 (Ana to Ben): UNREACHABLE
+        Kicked at 0.00 s, the ball would stop after 25.0 m, 11.0 m short of Ben.
+        Ana keeps the ball.
+      Cal's run: not played
+      pass 2 (Ben to Cal): not played
+      """
+}
+
+expect shortfall(1) == "0.1 m short"
