@@ -67,6 +67,13 @@ pub fn generated_play(starts: [(u8, u8); 5], steps: [Step], may_look_ahead: Bool
   play
 }
 
+// `last` is always a pass, so its `is_pass` is free to choose whether cues may look ahead.
+pub fn with_a_pass(starts: [(u8, u8); 5], last: Step, steps: [Step]) -> Play {
+  var all = copy steps.first_items(12)
+  all.push(Step { ..last, is_pass: true })
+  generated_play(starts, all, may_look_ahead: last.is_pass)
+}
+
 // What an event waits for, worked out slowly from README.md's words.
 pub fn needs_of(play: Play, event: Event) -> List<Event> {
   if event.phase == :end { return [Event { ..event, phase: :start }] }

@@ -1,4 +1,4 @@
-import ./fixtures { Step, generated_play, needs_of, spot, team }
+import ./fixtures { Step, needs_of, spot, team, with_a_pass }
 import ./geometry { Point, distance }
 import ./notation
 import ./possession { Transfer }
@@ -52,13 +52,6 @@ test "after an unreachable pass the passer keeps the ball, and what waits for it
   expect timeline.span(0) == (0, 6000) and timeline.span(1) == (0, none)
   expect timeline.span(2) == (none, none) and timeline.span(3) == (none, none)
   expect timeline.span(4) == (30_000, 31_000)
-}
-
-// `last` is always a pass, so its `is_pass` is free to choose whether cues may look ahead.
-fn with_a_pass(starts: [(u8, u8); 5], last: Step, steps: [Step]) -> Play {
-  var all = copy steps.first_items(12)
-  all.push(Step { ..last, is_pass: true })
-  generated_play(starts, all, may_look_ahead: last.is_pass)
 }
 
 test "everyone goes just when their cues say" (

@@ -52,3 +52,15 @@ pub fn Track.position(self, time: Time) -> Point {
   to = @waypoints.get(passed) else return from.point
   between(from.point, to.point, time - from.time, to.time - from.time)
 }
+
+// Returns the part of the track between two times, including both ends.
+pub fn Track.route(self, from: Time, to: Time) -> List<Waypoint> {
+  require from <= to
+
+  var route: List<Waypoint> = [Waypoint { time: from, point: @position(from) }]
+  if from == to { return route }
+  first = @waypoints.partition_point(waypoint => waypoint.time <= from)
+  route.extend(@waypoints[first..@waypoints.partition_point(waypoint => waypoint.time < to)])
+  route.push(Waypoint { time: to, point: @position(to) })
+  route
+}

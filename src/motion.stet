@@ -1,0 +1,87 @@
+// Turns tracks into SVG animations. They all share one loop, so they stay in step.
+import markup
+import ./ball { Flight }
+import ./geometry { Point, Time, meter }
+import ./timeline { Timeline }
+import ./track { Track }
+
+// The picture holds still before and after the play, so that the eye can find the start.
+pub const lead_in = 800
+const lead_out = 1500
+
+// `pace` is the speed on leaving the previous frame, over the average speed since. It's 1 for
+// steady motion, and up to 2 for a ball that has nearly stopped when it gets here.
+pub data Frame { time: Time, point: Point, pace: F64 = 1.0 }
+
+pub fn player_frames(track: Track) -> List<Frame> {
+  track.waypoints.map(waypoint => Frame { time: waypoint.time, point: waypoint.point })
+}
+
+// The ball follows its holder's track, and then its own flight to the next holder.
+pub fn ball_frames(timeline: Timeline) -> List<Frame> {
+  var frames = List<Frame>(), since = 0
+  frames.push(Frame { time: 0, point: timeline.tracks[timeline.ball.first].position(0) })
+  for transfer in timeline.ball.transfers {
+    kick = transfer.flight.kick
+    frames.append(carried(timeline.tracks[transfer.from], since, kick.time))
+    since = transfer.flight.arrival()
+    frames.push(Frame { time: since, point: transfer.flight.to, pace: pace_of(transfer.flight) })
+  }
+
+  holder = timeline.tracks[timeline.ball.holder()]
+  frames + carried(holder, since, max(since, holder.end().time))
+}
+
+fn carried(holder: Track, from: Time, to: Time) -> List<Frame> {
+  holder.route(from, to)[1..].map(waypoint => Frame { time: waypoint.time, point: waypoint.point })
+}
+
+fn pace_of(flight: Flight) -> F64 {
+  F64(flight.kick.speed * flight.duration) / F64(flight.kick.rolled(flight.duration))
+}
+
+// The scale of the picture, and the time when the play ends.
+pub data Stage { pixels_per_meter: F64, end: Time }
+
+// Writes a number of pixels.
+pub fn px(pixels: F64) -> Text { pixels.to_fixed(2).without_trailing_zeros() }
+
+pub fn Stage.pixels(self, length: Int) -> F64 { F64(length) / F64(meter) * @pixels_per_meter }
+
+pub fn Stage.pair(self, point: Point) -> Text { "{px(@pixels(point.x))},{px(@pixels(point.y))}" }
+
+fn Stage.duration(self) -> Time { lead_in + @end + lead_out }
+
+fn Stage.key_time(self, time: Time) -> Text {
+  (F64(lead_in + time) / F64(@duration())).to_fixed(9).without_trailing_zeros()
+}
+
+// Moves the enclosing element through the frames.
+pub fn Stage.moving(self, frames: [Frame]) -> Html {
+  require frames.size > 0
+
+  places = frames.map(frame => @pair(frame.point))
+  values = "{places[0]};{places.join(";")};{places[places.size - 1]}"
+  splines = (frames.map(frame => spline(frame.pace)) + [spline(1.0)]).join(";")
+  @element(
+    "animateTransform attributeName='transform' type='translate' calcMode='spline' keySplines='{splines}'",
+    values,
+    frames.map(frame => frame.time),
+  )
+}
+
+// Steady slowing is the parabola pace t + (1 - pace) t², which a cubic Bézier curve matches
+// exactly.
+fn spline(pace: F64) -> Text {
+  if pace == 1.0 { return "0 0 1 1" }
+  "0.33333 {(pace / 3.0).to_fixed(5)} 0.66667 {((pace + 1.0) / 3.0).to_fixed(5)}"
+}
+
+// `values` has one for the start of the loop, one for each time, and one for the end. Html refuses
+// to interpolate an animation's values, which is why this opts out. Pass it only numbers and fixed
+// words, and never a coach's text.
+fn Stage.element(self, opening: Str, values: Str, times: [Time]) -> Html {
+  key_times = "0;{times.map(time => @key_time(time)).join(";")};1"
+  timing = "keyTimes='{key_times}' dur='{@duration()}ms' repeatCount='indefinite'"
+  markup.any_html("<{opening} values='{values}' {timing}/>")
+}

@@ -1,0 +1,88 @@
+import ./fixtures { Step, spot, with_a_pass }
+import ./timeline { resolve }
+
+test "a track becomes an animation that holds still at both ends" {
+  var track = Track(spot(1, 2), 5000)
+  track.run_to(spot(7, 10), 5000)
+  expect Stage { pixels_per_meter: 100.0, end: 2700 }.moving(player_frames(track)).text()
+    == "<animateTransform attributeName='transform' type='translate' calcMode='spline'"
+      + " keySplines='0 0 1 1;0 0 1 1;0 0 1 1' values='100,200;100,200;700,1000;700,1000'"
+      + " keyTimes='0;0.16;0.56;1' dur='5000ms' repeatCount='indefinite'/>"
+}
+
+fn numbers(text: Str, separator: Ascii) -> List<F64> {
+  text.split(separator).map(word => word.to_float() else panic("it's a number"))
+}
+
+fn attribute(element: Html, name: Str) -> Text {
+  (_, some(rest)) = element.text().cut_text(" {name}='") else panic("it has the attribute")
+  rest.cut('\'').0
+}
+
+// Where a browser would show the element, in pixels, by the SVG standard's rules.
+fn shown_at(element: Html, time: Time) -> (F64, F64) {
+  duration = attribute(element, "dur").trim_suffix("ms").to_float() else panic("it's a number")
+  times = numbers(attribute(element, "keyTimes"), ';')
+  values = attribute(element, "values").split(';').map(value => numbers(value, ','))
+  splines = attribute(element, "keySplines").split(';').map(curve => numbers(curve, ' '))
+  if not (times.is_sorted() and times.size == values.size == splines.size + 1) {
+    panic("a browser would ignore this animation")
+  }
+
+  now = F64(lead_in + time) / duration
+  at = times.find_last_where(key => key <= now) else panic("the first is 0")
+  share = (now - times[at]) / (times[at + 1] - times[at])
+  var low = 0.0, high = 1.0
+  for _ in 0..40 {
+    middle = (low + high) / 2.0
+    if bezier(splines[at][0], splines[at][2], middle) < share {
+      low = middle
+    } else {
+      high = middle
+    }
+  }
+
+  done = bezier(splines[at][1], splines[at][3], low)
+  (from, to) = (values[at], values[at + 1])
+  (from[0] + (to[0] - from[0]) * done, from[1] + (to[1] - from[1]) * done)
+}
+
+fn bezier(a: F64, b: F64, t: F64) -> F64 {
+  3.0 * (1.0 - t) * (1.0 - t) * t * a + 3.0 * (1.0 - t) * t * t * b + t * t * t
+}
+
+// In centimeters, since these tests draw at 100 pixels to the meter.
+fn error_at(element: Html, time: Time, point: Point) -> F64 {
+  (x, y) = shown_at(element, time)
+  (x - F64(point.x) / 1e4).hypot(y - F64(point.y) / 1e4)
+}
+
+test "the animation shows each player and the ball where they are" (
+  starts: [(u8, u8); 5],
+  last: Step,
+  steps: List<Step>,
+) {
+  timeline = resolve(with_a_pass(starts, last, steps)) catch _ { return }
+  stage = Stage {
+    pixels_per_meter: 100.0,
+    end: timeline.times.values().max() else panic("a pass is tried"),
+  }
+
+  ball = stage.moving(ball_frames(timeline))
+  players = timeline.tracks.map(track => stage.moving(player_frames(track)))
+  for step in 0..=12 {
+    time = stage.end * step / 12
+    for id, track in timeline.tracks {
+      expect error_at(players[id], time, track.position(time)) < 0.1
+    }
+
+    match timeline.ball.transfers.last_where(transfer => transfer.flight.kick.time <= time) {
+      // The animation spreads the last millisecond's overshoot, at most 2.1 cm here, over the
+      // flight.
+      some(pass) if time < pass.flight.arrival() =>
+        expect error_at(ball, time, pass.flight.position(time - pass.flight.kick.time)) < 2.2
+      some(pass) => expect error_at(ball, time, timeline.tracks[pass.to].position(time)) < 0.1
+      none => expect error_at(ball, time, timeline.tracks[timeline.ball.first].position(time)) < 0.1
+    }
+  }
+}
