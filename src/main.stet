@@ -1,22 +1,25 @@
-// passes PLAY
+// passes PLAY [-o FILE]
 //
-// Reads a play, and says on standard error what happens to each pass.
+// Reads a play, writes it as an animated SVG, and says on standard error what happens to each pass.
 import cli
 import io
 import ./notation
+import ./picture
 import ./report
 import ./timeline
 
-// Works out the timing of a passing play, and which of its passes are risky.
+// Animates a passing play as an SVG, and says which of its passes are risky.
 data Options {
   play: cli.FileOrDash,  // the play's text, or - for standard input
+  out: cli.File?,        // save the SVG here, in place of printing it
 }
 
-Options is cli.Cli { play as "PLAY" }
+Options is cli.Cli { play as "PLAY", out as "-o --out FILE" }
 
 table Problem | exit_code: u8 {
   bad_play    | 1
   bad_file    | 2
+  not_written | 3
 }
 
 data Failure { problem: Problem, message: Text }
@@ -29,7 +32,20 @@ fn read_play(source: cli.FileOrDash) -> Text {
   bytes.into_text() else fail Failure { problem: :bad_play, message: "the play isn't UTF-8 text" }
 }
 
+fn check_output(options: Options) {
+  source = options.play.path() else return
+  out = options.out else return
+  is_same = io.is_same_file(source, out.path()) catch e {
+    fail Failure { problem: :bad_file, message: "{e}" }
+  }
+
+  if is_same {
+    fail Failure { problem: :bad_file, message: "the SVG would overwrite the play" }
+  }
+}
+
 fn run(options: Options) {
+  check_output(options)
   text = read_play(options.play)
   play = notation.parse(text) catch mistake {
     place = if mistake.line is some(line) { "line {line}: " } else { "" }
@@ -38,6 +54,11 @@ fn run(options: Options) {
 
   resolved = timeline.resolve(play) catch deadlock {
     fail Failure { problem: :bad_play, message: deadlock.explain(play) }
+  }
+
+  svg = picture.draw(play, resolved)
+  io.save_or_print(options.out?.path(), add => add(svg)) catch e {
+    fail Failure { problem: :not_written, message: "the SVG wasn't written: {e}" }
   }
 
   io.print_error(report.summary(play, resolved))

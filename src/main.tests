@@ -16,9 +16,31 @@ fn with_tool(scene: fn()) {
 
 test "a play comes from a file or from standard input" with scenarios {
   with_tool(() => {
-    expect run_command("in") == CommandResult { stderr: simple_report }
-    expect run_command("-", input: simple) == run_command("in")
+    printed = run_command("in")
+    expect printed.exit_code == 0 and printed.stderr == simple_report
+    expect printed.stdout.starts_with("<svg ") and printed.stdout.ends_with("</svg>\n")
+    expect run_command("-", input: simple) == printed
   })
+}
+
+test "-o saves what would be printed" with scenarios {
+  with_tool(() => {
+    expect run_command("in -o out.svg") == CommandResult { stderr: simple_report }
+    expect scenarios.read_file("out.svg") == run_command("in").stdout
+  })
+}
+
+test "the play isn't overwritten, and a bad play leaves the last picture alone" with scenarios {
+  with_tool(() => {
+    expect run_command("in -o ./in")
+      == CommandResult { exit_code: 2, stderr: "passes: the SVG would overwrite the play\n" }
+    expect run_command("- -o in", input: "nonsense").exit_code == 1
+    expect scenarios.read_file("in") == simple
+  })
+}
+
+test "a picture that can't be saved exits with 3" with scenarios {
+  with_tool(() => { expect run_command("in -o nowhere/out.svg").exit_code == 3 })
 }
 
 test "a mistake in the play exits with 1" with scenarios {

@@ -1,0 +1,42 @@
+// Lays out the whole SVG.
+import markup
+import unicode
+import ./geometry { meter }
+import ./motion { Stage, px }
+import ./pitch
+import ./play { Play }
+import ./timeline { Timeline }
+
+const style: Html = embed "style.html"
+
+const page_width = 960.0
+const margin = 40.0
+const text_width = page_width - 2.0 * margin
+const pitch_top = 84.0
+const tallest_pitch = 560.0
+
+pub fn draw(play: Play, timeline: Timeline) -> Text {
+  settings = play.settings
+  scale = min(text_width / F64(settings.length), tallest_pitch / F64(settings.width))
+  end = timeline.times.values().max() else panic("a play's first pass is always tried")
+  stage = Stage { pixels_per_meter: scale * F64(meter), end }
+  pitch_left = (page_width - stage.pixels(settings.length)) / 2.0
+  height = px(pitch_top + stage.pixels(settings.width) + margin)
+  page: Html = """
+    <svg xmlns='http://www.w3.org/2000/svg' width='{page_width}' height='{height}' viewBox='0 0 {page_width} {height}'>
+    <title>{settings.title}</title>
+    {style}<rect class='page' width='100%' height='100%'/>
+    {heading(settings.title)}
+    <g transform='translate({px(pitch_left)},{pitch_top})'>
+    {pitch.grass(stage, settings)}{pitch.players_and_ball(stage, play, timeline)}</g>
+    </svg>
+
+    """
+  page.xml()
+}
+
+// A long title shrinks to fit. Its width is a guess, since the viewer chooses the font.
+fn heading(title: Str) -> Html {
+  size = min(26.0, text_width / (0.62 * F64(unicode.display_width(title))))
+  "<text class='heading' x='{margin}' y='46' font-size='{px(size)}'>{title}</text>"
+}
