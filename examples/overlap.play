@@ -7,13 +7,13 @@ player Cal at 19,3 speed 5.5
 player Mia at 16,22 speed 6
 defender Dev at 12,19 speed 4
 defender Eli at 25,7 speed 4
-defender Fay at 34,16 speed 4.5
+defender Fay at 34,12 speed 4.5
 
 # Ana plays into Ben's feet, and runs past Dev for the return.
 run Ben to 13,9 speed 3
 pass Ana to Ben wait 0.4
-run Ana to 13,15.5 then 26,14 when Ana passes
-run Dev to 11,14 when Ana passes wait 0.3
+run Ana to 13,15.5 then 26,14 when Ana passes 1st
+run Dev to 11,14 when Ana passes 1st wait 0.3
 pass Ben to Ana wait 0.8
 
 # Mia overlaps as the return is played, and Cal attacks the far post.

@@ -1,6 +1,7 @@
 // Lays out the whole SVG.
 import markup
 import unicode
+import ./arrows
 import ./geometry { meter }
 import ./motion { Stage, px }
 import ./pitch
@@ -28,7 +29,9 @@ pub fn draw(play: Play, timeline: Timeline) -> Text {
     {style}<rect class='page' width='100%' height='100%'/>
     {heading(settings.title)}
     <g transform='translate({px(pitch_left)},{pitch_top})'>
-    {pitch.grass(stage, settings)}{pitch.players_and_ball(stage, play, timeline)}</g>
+    {pitch.grass(stage, settings)}
+    {arrows.draw(stage, play, timeline)}
+    {pitch.players_and_ball(stage, play, timeline)}</g>
     </svg>
 
     """

@@ -23,3 +23,32 @@ test "a coach's text can't become markup" {
   expect not svg.contains("<script>") and not svg.contains("<b>") and not svg.contains("\u{1}")
   expect svg.contains("&lt;b&gt;")
 }
+
+// The line of the SVG that draws the first pass with this rating.
+fn marks_for(svg: Str, rating: Str) -> Text {
+  svg.lines().first_where(line => line.starts_with("<g class='{rating}'>")) else panic("it's drawn")
+}
+
+test "only a risky pass is highlighted, with a cross where it can be cut out" {
+  svg = drawn("defender Eli at 9,13.5 speed 4\npass Ana to Ben\npass Ben to Cal")
+  risky = marks_for(svg, "risky")
+  expect risky.contains("class='glow' points='0,220 352,220'") and risky.contains(">1 !<")
+  expect risky.contains("<g transform='translate(198,220)'><path class='cross'")
+  safe = marks_for(svg, "safe")
+  expect safe.contains("class='pass' points='352,220 352,22'") and safe.contains(">2<")
+  expect not safe.contains("glow") and not safe.contains("cross")
+}
+
+test "an unreachable pass is drawn as far as it would roll, and what it prevents isn't drawn" {
+  svg = drawn("run Ben to 40,10\npass Ana to Ben\nrun Cal to 1,1 when Ben receives")
+  marks = marks_for(svg, "unreachable")
+  expect marks.contains("class='pass' points='0,220 550,220'") and marks.contains(">1 ?<")
+  expect marks.contains("class='gap' points='550,220 792,220'")
+  expect svg.contains("class='run' points='352,220 880,220'")
+  expect not svg.contains("22,22'")
+}
+
+test "a run or a pass that goes nowhere can be drawn" {
+  svg = drawn("player Eli at 0,10 speed 5\nrun Ana to 0,10\npass Ana to Eli")
+  expect not svg.contains("NaN") and marks_for(svg, "safe").contains(">1<")
+}

@@ -1,8 +1,8 @@
 // Says in words what happens to each pass.
 import ./geometry { Point, Time, distance, meter, second }
-import ./play { Event, Play }
+import ./play { Play }
 import ./timeline { Attempt, Timeline }
-import ./verdict { Verdict }
+import ./verdict { Rating }
 
 pub fn seconds(time: Time) -> Text { "{(F64(time) / F64(second)).to_fixed(2)} s" }
 
@@ -13,12 +13,10 @@ fn place(point: Point) -> Text { "{meters(point.x)},{meters(point.y)}" }
 // Rounds up, so that a miss never reads as 0.
 fn shortfall(length: Int) -> Text { "{meters(length.round_up(meter / 10))} m short" }
 
-pub fn label(verdict: Verdict) -> Str {
-  match verdict {
-    :safe(_, _) => "safe"
-    :risky(_, _) => "RISKY"
-    :unreachable(_, _) => "UNREACHABLE"
-  }
+table label(rating: Rating) -> Str {
+  :safe        => "safe"
+  :risky       => "RISKY"
+  :unreachable => "UNREACHABLE"
 }
 
 // Returns a sentence for each thing that's worth knowing about the pass.
@@ -56,7 +54,7 @@ pub fn details(play: Play, attempt: Attempt) -> List<Text> {
 pub fn not_played(play: Play, timeline: Timeline) -> List<Text> {
   var names = List<Text>()
   for action in 0..play.actions.size {
-    if not timeline.times.has(Event { action, phase: :start }) { names.push(play.name_of(action)) }
+    if timeline.span(action).0 is none { names.push(play.name_of(action)) }
   }
 
   names
@@ -65,7 +63,7 @@ pub fn not_played(play: Play, timeline: Timeline) -> List<Text> {
 pub fn summary(play: Play, timeline: Timeline) -> Text {
   var lines = List<Text>()
   for attempt in timeline.attempts {
-    lines.push("{play.name_of(attempt.action)}: {label(attempt.verdict)}")
+    lines.push("{play.name_of(attempt.action)}: {label(attempt.verdict.rating())}")
     for sentence in details(play, attempt) { lines.push("  {sentence}") }
   }
 

@@ -14,4 +14,19 @@ text { font-family: Helvetica, Arial, sans-serif; fill: #e9eff2 }
 .body.defense { fill: #241a30 }
 .name { font-size: 13px; font-weight: bold; text-anchor: middle; stroke: #10261a; stroke-width: 3; stroke-linejoin: round; paint-order: stroke }
 .ball { fill: #fff; stroke: #111; stroke-width: 1.5 }
+.attack { color: #8fd0ff }
+.defense { color: #1a1224 }
+.safe { color: #fff }
+.risky { color: #ff6257 }
+.unreachable { color: #ffc53d }
+.origin { fill: none; stroke: currentColor; stroke-opacity: .6; stroke-width: 1.5 }
+.run { fill: none; stroke: currentColor; stroke-width: 2; stroke-dasharray: 6 5; stroke-linejoin: round }
+.pass { fill: none; stroke: currentColor; stroke-width: 2.5 }
+.risky .pass { stroke-width: 4 }
+.unreachable .pass { stroke-dasharray: 12 5 }
+.glow { fill: none; stroke: currentColor; stroke-opacity: .33; stroke-width: 18; stroke-linecap: round }
+.gap { fill: none; stroke: currentColor; stroke-width: 2; stroke-dasharray: 0 5; stroke-linecap: round }
+.cross { stroke: #fff; stroke-width: 3; stroke-linecap: round }
+.solid { fill: currentColor }
+.badge { font-size: 12px; font-weight: bold; text-anchor: middle; fill: #14202a }
 </style>

@@ -58,6 +58,11 @@ pub fn resolve(play: Play) -> Timeline {
   timeline
 }
 
+// When the action starts and ends, if it does.
+pub fn Timeline.span(self, action: ActionId) -> (Time?, Time?) {
+  (@times.get(Event { action, phase: :start }), @times.get(Event { action, phase: :end }))
+}
+
 fn Timeline.time_of(self, event: Event) -> Time {
   @times.get(event) else panic("the agenda puts each event after those that it waits for")
 }

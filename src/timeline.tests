@@ -6,10 +6,6 @@ import ./possession { Transfer }
 // With a kick of 10, the ball rolls 10 t - t² meters in t seconds.
 fn resolved(lines: Str) -> Timeline { resolve(notation.parse("{team}kick 10\n{lines}")) }
 
-fn Timeline.span(self, action: ActionId) -> (Time?, Time?) {
-  (@times.get(Event { action, phase: :start }), @times.get(Event { action, phase: :end }))
-}
-
 test "a run starts when a teammate receives, and the next pass finds it" {
   timeline = resolved("""
     pass Ana to Ben wait 0.5

@@ -22,6 +22,16 @@ pub fn Verdict.flight(self) -> Flight? {
   }
 }
 
+pub type Rating = safe | risky | unreachable
+
+pub fn Verdict.rating(self) -> Rating {
+  match self {
+    :safe(_, _) => :safe
+    :risky(_, _) => :risky
+    :unreachable(_, _) => :unreachable
+  }
+}
+
 // `tracks` has a track for each player.
 pub fn judge(play: Play, tracks: [Track], kick: Kick, receiver: PlayerId) -> Verdict {
   require tracks.size == play.players.size and receiver < tracks.size
