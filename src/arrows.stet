@@ -55,7 +55,7 @@ pub fn resting_place(kick: Kick, target: Point) -> Point {
   between(kick.from, target, kick.range(), distance(kick.from, target))
 }
 
-pub const cross: Html = "<path class='cross' d='M-6,-6L6,6M-6,6L6,-6'/>"
+const cross: Html = "<path class='cross' d='M-6,-6L6,6M-6,6L6,-6'/>"
 
 // A flagged pass is also marked by a sign, so that it doesn't depend on color.
 table sign(rating: Rating) -> Str {

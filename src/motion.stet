@@ -8,6 +8,7 @@ import ./track { Track }
 // The picture holds still before and after the play, so that the eye can find the start.
 pub const lead_in = 800
 const lead_out = 1500
+const linger = 900  // It has to be less than `lead_out`.
 
 // `pace` is the speed on leaving the previous frame, over the average speed since. It's 1 for
 // steady motion, and up to 2 for a ball that has nearly stopped when it gets here.
@@ -36,7 +37,7 @@ fn carried(holder: Track, from: Time, to: Time) -> List<Frame> {
   holder.route(from, to)[1..].map(waypoint => Frame { time: waypoint.time, point: waypoint.point })
 }
 
-fn pace_of(flight: Flight) -> F64 {
+pub fn pace_of(flight: Flight) -> F64 {
   F64(flight.kick.speed * flight.duration) / F64(flight.kick.rolled(flight.duration))
 }
 
@@ -68,6 +69,17 @@ pub fn Stage.moving(self, frames: [Frame]) -> Html {
     values,
     frames.map(frame => frame.time),
   )
+}
+
+// Shows the enclosing element from one time until a moment after another.
+pub fn Stage.showing(self, from: Time, to: Time) -> Html {
+  @element("animate attributeName='opacity' calcMode='discrete'", "0;1;0;0", [from, to + linger])
+}
+
+// Grows the enclosing circle steadily between two times.
+pub fn Stage.growing(self, from: Time, to: Time, first_radius: Int, last_radius: Int) -> Html {
+  (first, last) = (px(@pixels(first_radius)), px(@pixels(last_radius)))
+  @element("animate attributeName='r'", "{first};{first};{last};{last}", [from, to])
 }
 
 // Steady slowing is the parabola pace t + (1 - pace) t², which a cubic Bézier curve matches

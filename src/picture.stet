@@ -2,7 +2,8 @@
 import markup
 import unicode
 import ./arrows
-import ./geometry { meter }
+import ./geometry { Time, meter }
+import ./ghosts
 import ./motion { Stage, px }
 import ./pitch
 import ./play { Play }
@@ -19,8 +20,7 @@ const tallest_pitch = 560.0
 pub fn draw(play: Play, timeline: Timeline) -> Text {
   settings = play.settings
   scale = min(text_width / F64(settings.length), tallest_pitch / F64(settings.width))
-  end = timeline.times.values().max() else panic("a play's first pass is always tried")
-  stage = Stage { pixels_per_meter: scale * F64(meter), end }
+  stage = Stage { pixels_per_meter: scale * F64(meter), end: end_of(timeline) }
   pitch_left = (page_width - stage.pixels(settings.length)) / 2.0
   height = px(pitch_top + stage.pixels(settings.width) + margin)
   page: Html = """
@@ -31,11 +31,22 @@ pub fn draw(play: Play, timeline: Timeline) -> Text {
     <g transform='translate({px(pitch_left)},{pitch_top})'>
     {pitch.grass(stage, settings)}
     {arrows.draw(stage, play, timeline)}
+    {ghosts.draw(stage, play, timeline)}
     {pitch.players_and_ball(stage, play, timeline)}</g>
     </svg>
 
     """
   page.xml()
+}
+
+// The animation lasts until everything has stopped, even the ghost of an unreachable pass.
+fn end_of(timeline: Timeline) -> Time {
+  var end = timeline.times.values().max() else panic("a play's first pass is always tried")
+  if timeline.attempts.last()?.verdict is some(:unreachable(kick, _)) {
+    end = max(end, kick.time + kick.rolling_time())
+  }
+
+  end
 }
 
 // A long title shrinks to fit. Its width is a guess, since the viewer chooses the font.

@@ -52,3 +52,19 @@ test "a run or a pass that goes nowhere can be drawn" {
   svg = drawn("player Eli at 0,10 speed 5\nrun Ana to 0,10\npass Ana to Eli")
   expect not svg.contains("NaN") and marks_for(svg, "safe").contains(">1<")
 }
+
+test "a defender's ghost sprints until the ball is in reach" {
+  // The loop lasts 4.3 s. Eli sets off at 0.25 s, and has covered 3.5 m with their reach at 1 s.
+  svg = drawn("defender Eli at 9,13.5 speed 4\npass Ana to Ben")
+  expect svg.contains("values='11;11;77;77' keyTimes='0;0.244186047;0.418604651;1' dur='4300ms'")
+  expect svg.contains("values='198,297;198,297;198,297;198,231;198,231'")
+  expect not drawn("pass Ana to Ben").contains("class='ghost'")
+}
+
+test "the ghost of an unreachable pass rolls until it stops, and the ball stays behind" {
+  svg = drawn("player Eli at 30,10 speed 5\npass Ana to Eli")
+  ghost = svg.lines().first_where(line => line.contains("class='ghost'")) else panic("it's drawn")
+  expect ghost.contains("values='0,220;0,220;550,220;550,220'") and ghost.contains("dur='7300ms'")
+  ball = svg.lines().first_where(line => line.contains("class='ball'")) else panic("it's drawn")
+  expect ball.contains("values='0,220;0,220;0,220'")
+}

@@ -34,6 +34,9 @@ pub fn grass(stage: Stage, settings: Settings) -> Html {
     """
 }
 
+const ball: Html =
+  "<circle class='ball' r='7'/><path d='M0,-3.6L3.4,-1.1L2.1,2.9H-2.1L-3.4,-1.1Z'/>"
+
 pub fn players_and_ball(stage: Stage, play: Play, timeline: Timeline) -> Html {
   var pieces = List<Html>()
   for id, player in play.players {
@@ -43,11 +46,11 @@ pub fn players_and_ball(stage: Stage, play: Play, timeline: Timeline) -> Html {
     pieces.push(piece(stage, player_frames(timeline.tracks[id]), body))
   }
 
-  pieces.push(piece(stage, ball_frames(timeline), "<circle class='ball' r='6'/>"))
+  pieces.push(piece(stage, ball_frames(timeline), ball))
   Html.join(pieces)
 }
 
 // A viewer that can't animate shows the piece at its start.
-fn piece(stage: Stage, frames: [Frame], shape: Html) -> Html {
+pub fn piece(stage: Stage, frames: [Frame], shape: Html) -> Html {
   "<g transform='translate({stage.pair(frames[0].point)})'>{stage.moving(frames)}{shape}</g>\n"
 }

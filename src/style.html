@@ -29,4 +29,6 @@ text { font-family: Helvetica, Arial, sans-serif; fill: #e9eff2 }
 .cross { stroke: #fff; stroke-width: 3; stroke-linecap: round }
 .solid { fill: currentColor }
 .badge { font-size: 12px; font-weight: bold; text-anchor: middle; fill: #14202a }
+.cover { fill: currentColor; fill-opacity: .22; stroke: currentColor; stroke-width: 1.5 }
+.ghost { fill: #241a30; fill-opacity: .55; stroke: currentColor; stroke-width: 2; stroke-dasharray: 4 3 }
 </style>

@@ -1,0 +1,57 @@
+// Animates what could go wrong: a defender's sprint for the ball, and a pass that dies on the way.
+import markup
+import ./arrows { placed, resting_place }
+import ./ball { Flight, Kick }
+import ./geometry { Point, Time, between, distance }
+import ./motion { Frame, Stage, pace_of, player_frames }
+import ./pitch { piece }
+import ./play { Play }
+import ./timeline { Timeline }
+import ./track { Track }
+import ./verdict { Threat }
+
+pub fn draw(stage: Stage, play: Play, timeline: Timeline) -> Html {
+  var ghosts = List<Html>()
+  for attempt in timeline.attempts {
+    match attempt.verdict {
+      :safe(_, _) => {}
+      :risky(flight, threats) => for threat in threats {
+        ghosts.push(sprint(stage, play, flight.kick.time, threat))
+      }
+      :unreachable(kick, receiver_at) => ghosts.push(dying_ball(stage, kick, receiver_at))
+    }
+  }
+
+  Html.join(ghosts)
+}
+
+// A circle grows over the ground that the defender can cover, until it touches the ball.
+fn sprint(stage: Stage, play: Play, kicked: Time, threat: Threat) -> Html {
+  chance = threat.chance
+  reach = play.settings.defending.reach
+  speed = play.players[threat.defender].speed
+  start = kicked + min(chance.elapsed, play.settings.defending.reaction)
+  end = kicked + chance.elapsed
+  growth = stage.growing(start, end, reach, reach + speed * (end - start))
+  cover = placed(stage, chance.from, "<circle class='cover' r='0'>{growth}</circle>")
+
+  var track = Track(chance.from, speed)
+  track.stand_until(start)
+  gap = distance(chance.from, chance.at)
+  if gap > reach {
+    track.run_to(between(chance.from, chance.at, gap - reach, gap), speed)
+  }
+
+  runner = piece(stage, player_frames(track), "<circle class='ghost' r='11'/>")
+  "<g class='risky' opacity='0'>{stage.showing(start, end)}{cover}{runner}</g>\n"
+}
+
+fn dying_ball(stage: Stage, kick: Kick, target: Point) -> Html {
+  flight = Flight { kick, to: resting_place(kick, target), duration: kick.rolling_time() }
+  frames = [
+    Frame { time: kick.time, point: kick.from },
+    Frame { time: flight.arrival(), point: flight.to, pace: pace_of(flight) },
+  ]
+  ball = piece(stage, frames, "<circle class='ghost' r='7'/>")
+  "<g class='unreachable' opacity='0'>{stage.showing(kick.time, flight.arrival())}{ball}</g>\n"
+}
