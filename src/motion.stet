@@ -82,6 +82,15 @@ pub fn Stage.growing(self, from: Time, to: Time, first_radius: Int, last_radius:
   @element("animate attributeName='r'", "{first};{first};{last};{last}", [from, to])
 }
 
+// Moves the enclosing element steadily to the right, from the play's start to its end.
+pub fn Stage.sweeping(self, pixels: F64) -> Html {
+  @element(
+    "animateTransform attributeName='transform' type='translate'",
+    "0,0;0,0;{px(pixels)},0;{px(pixels)},0",
+    [0, @end],
+  )
+}
+
 // Steady slowing is the parabola pace t + (1 - pace) t², which a cubic Bézier curve matches
 // exactly.
 fn spline(pace: F64) -> Text {

@@ -2,6 +2,7 @@
 import markup
 import unicode
 import ./arrows
+import ./chart
 import ./geometry { Time, meter }
 import ./ghosts
 import ./motion { Stage, px }
@@ -22,7 +23,8 @@ pub fn draw(play: Play, timeline: Timeline) -> Text {
   scale = min(text_width / F64(settings.length), tallest_pitch / F64(settings.width))
   stage = Stage { pixels_per_meter: scale * F64(meter), end: end_of(timeline) }
   pitch_left = (page_width - stage.pixels(settings.length)) / 2.0
-  height = px(pitch_top + stage.pixels(settings.width) + margin)
+  chart_top = pitch_top + stage.pixels(settings.width) + margin
+  height = px(chart_top + chart.height(play) + margin)
   page: Html = """
     <svg xmlns='http://www.w3.org/2000/svg' width='{page_width}' height='{height}' viewBox='0 0 {page_width} {height}'>
     <title>{settings.title}</title>
@@ -33,6 +35,8 @@ pub fn draw(play: Play, timeline: Timeline) -> Text {
     {arrows.draw(stage, play, timeline)}
     {ghosts.draw(stage, play, timeline)}
     {pitch.players_and_ball(stage, play, timeline)}</g>
+    <g transform='translate({margin},{px(chart_top)})'>
+    {chart.draw(stage, play, timeline, text_width)}</g>
     </svg>
 
     """

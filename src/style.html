@@ -31,4 +31,10 @@ text { font-family: Helvetica, Arial, sans-serif; fill: #e9eff2 }
 .badge { font-size: 12px; font-weight: bold; text-anchor: middle; fill: #14202a }
 .cover { fill: currentColor; fill-opacity: .22; stroke: currentColor; stroke-width: 1.5 }
 .ghost { fill: #241a30; fill-opacity: .55; stroke: currentColor; stroke-width: 2; stroke-dasharray: 4 3 }
+.note { font-size: 13px }
+.tick { stroke: #fff; stroke-opacity: .12 }
+.running.attack { fill: #2f9bf0 }
+.running.defense { fill: #71628a }
+.holding { fill: #fff }
+.playhead { stroke: #c8f169; stroke-width: 2 }
 </style>
