@@ -2,6 +2,7 @@
 import markup
 import unicode
 import ./arrows
+import ./captions
 import ./chart
 import ./geometry { Time, meter }
 import ./ghosts
@@ -15,7 +16,7 @@ const style: Html = embed "style.html"
 const page_width = 960.0
 const margin = 40.0
 const text_width = page_width - 2.0 * margin
-const pitch_top = 84.0
+const pitch_top = 82.0
 const tallest_pitch = 560.0
 
 pub fn draw(play: Play, timeline: Timeline) -> Text {
@@ -23,8 +24,11 @@ pub fn draw(play: Play, timeline: Timeline) -> Text {
   scale = min(text_width / F64(settings.length), tallest_pitch / F64(settings.width))
   stage = Stage { pixels_per_meter: scale * F64(meter), end: end_of(timeline) }
   pitch_left = (page_width - stage.pixels(settings.length)) / 2.0
-  chart_top = pitch_top + stage.pixels(settings.width) + margin
-  height = px(chart_top + chart.height(play) + margin)
+  legend_top = pitch_top + stage.pixels(settings.width) + margin
+  chart_top = legend_top + 26.0
+  notes_top = chart_top + chart.height(play) + 18.0
+  notes = captions.for_passes(play, timeline, text_width)
+  height = px(notes_top + notes.height + 20.0)
   page: Html = """
     <svg xmlns='http://www.w3.org/2000/svg' width='{page_width}' height='{height}' viewBox='0 0 {page_width} {height}'>
     <title>{settings.title}</title>
@@ -35,8 +39,12 @@ pub fn draw(play: Play, timeline: Timeline) -> Text {
     {arrows.draw(stage, play, timeline)}
     {ghosts.draw(stage, play, timeline)}
     {pitch.players_and_ball(stage, play, timeline)}</g>
+    <g transform='translate({margin},{px(legend_top)})'>
+    {captions.legend}</g>
     <g transform='translate({margin},{px(chart_top)})'>
     {chart.draw(stage, play, timeline, text_width)}</g>
+    <g transform='translate({margin},{px(notes_top)})'>
+    {notes.parts}</g>
     </svg>
 
     """

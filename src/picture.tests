@@ -10,7 +10,8 @@ fn drawn(lines: Str) -> Text {
 test "each player and the ball start in their places" {
   // The pitch is 22 pixels to the meter.
   svg = drawn("pass Ben to Cal")
-  expect svg.count("class='body attack'") == 3 and svg.count("class='body defense'") == 1
+  expect svg.count("class='body attack' r='11'") == 3
+  expect svg.count("class='body defense' r='11'") == 1
   ball = svg.lines().first_where(line => line.contains("class='ball'")) else panic("it's drawn")
   expect ball.starts_with("<g transform='translate(352,220)'>")
   expect ball.contains("values='352,220;352,220;352,22;352,22'")
@@ -67,4 +68,11 @@ test "the ghost of an unreachable pass rolls until it stops, and the ball stays 
   expect ghost.contains("values='0,220;0,220;550,220;550,220'") and ghost.contains("dur='7300ms'")
   ball = svg.lines().first_where(line => line.contains("class='ball'")) else panic("it's drawn")
   expect ball.contains("values='0,220;0,220;0,220'")
+}
+
+test "the picture says what the report says" {
+  svg = drawn("run Ben to 40,10\npass Ana to Ben\npass Ben to Cal")
+  expect svg.contains(">pass 1 (Ana to Ben): UNREACHABLE<")
+  expect svg.contains("11.0 m short of Ben. Ana keeps the ball.")
+  expect svg.contains(">Not played: pass 2 (Ben to Cal).<")
 }

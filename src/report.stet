@@ -19,6 +19,10 @@ table label(rating: Rating) -> Str {
   :unreachable => "UNREACHABLE"
 }
 
+pub fn headline(play: Play, attempt: Attempt) -> Text {
+  "{play.name_of(attempt.action)}: {label(attempt.verdict.rating())}"
+}
+
 // Returns a sentence for each thing that's worth knowing about the pass.
 pub fn details(play: Play, attempt: Attempt) -> List<Text> {
   var sentences = List<Text>()
@@ -63,7 +67,7 @@ pub fn not_played(play: Play, timeline: Timeline) -> List<Text> {
 pub fn summary(play: Play, timeline: Timeline) -> Text {
   var lines = List<Text>()
   for attempt in timeline.attempts {
-    lines.push("{play.name_of(attempt.action)}: {label(attempt.verdict.rating())}")
+    lines.push(headline(play, attempt))
     for sentence in details(play, attempt) { lines.push("  {sentence}") }
   }
 

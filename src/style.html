@@ -32,6 +32,7 @@ text { font-family: Helvetica, Arial, sans-serif; fill: #e9eff2 }
 .cover { fill: currentColor; fill-opacity: .22; stroke: currentColor; stroke-width: 1.5 }
 .ghost { fill: #241a30; fill-opacity: .55; stroke: currentColor; stroke-width: 2; stroke-dasharray: 4 3 }
 .note { font-size: 13px }
+.strong { font-weight: bold; fill: currentColor }
 .tick { stroke: #fff; stroke-opacity: .12 }
 .running.attack { fill: #2f9bf0 }
 .running.defense { fill: #71628a }
