@@ -3,6 +3,7 @@ import ./geometry { Point, Time, distance, meter, second }
 import ./play { Play }
 import ./timeline { Attempt, Timeline }
 import ./verdict { Rating }
+import ./words { thousandths }
 
 pub fn seconds(time: Time) -> Text { "{(F64(time) / F64(second)).to_fixed(2)} s" }
 
@@ -49,6 +50,10 @@ pub fn details(play: Play, attempt: Attempt) -> List<Text> {
       sentences.push("Kicked at {seconds(kick.time)}, {stop}, {short} of {receiver}.")
       sentences.push("{passer} keeps the ball.")
     }
+  }
+
+  if attempt.advice is some(speed) {
+    sentences.push("A kick of {thousandths(speed)} m/s would be safe.")
   }
 
   sentences

@@ -22,10 +22,12 @@ test "a risky pass says who can cut it out, and where" {
     pass 1 (Ana to Ben): RISKY
       Kicked at 0.00 s from 0.0,10.0, and received at 2.00 s at 16.0,10.0.
       Eli can cut it out at 1.00 s at 9.0,10.0.
+      A kick of 11 m/s would be safe.
     """
 }
 
 test "an unreachable pass says how short it falls, and what it prevents" {
+  // A kick of 12 just catches Ben, since 12 t - t² = 16 + 4 t when t is 4.
   expect summary_of("""
     run Ben to 40,10
     pass Ana to Ben
@@ -36,6 +38,7 @@ test "an unreachable pass says how short it falls, and what it prevents" {
       pass 1 (Ana to Ben): UNREACHABLE
         Kicked at 0.00 s, the ball would stop after 25.0 m, 11.0 m short of Ben.
         Ana keeps the ball.
+        A kick of 12 m/s would be safe.
       Cal's run: not played
       pass 2 (Ben to Cal): not played
       """

@@ -1,13 +1,14 @@
 // Gives each run and pass its time.
-import ./ball { Kick }
+import ./ball { Kick, KickSpeed }
 import ./cues
 import ./geometry { Time }
 import ./play { ActionId, Event, Pass, Play, Run }
 import ./possession { Possession }
 import ./track { Track }
-import ./verdict { Verdict, judge }
+import ./verdict { Verdict, judge, safer_kick }
 
-pub data Attempt { action: ActionId, pass: Pass, verdict: Verdict }
+// `advice` is a kick that would make a flagged pass safe.
+pub data Attempt { action: ActionId, pass: Pass, verdict: Verdict, advice: KickSpeed? }
 
 pub data Timeline {
   tracks: List<Track>,  // One for each player.
@@ -81,7 +82,13 @@ fn Timeline.try_pass(edit self, play: Play, action: ActionId, pass: Pass, time: 
   from = @tracks[@ball.holder()].position(time)
   kick = Kick { from, time, speed: pass.kick, slowing: play.settings.slowing }
   verdict = judge(play, @tracks, kick, pass.receiver)
-  @attempts.push(Attempt { action, pass, verdict })
+  advice = if verdict is :safe(_, _) {
+    none
+  } else {
+    safer_kick(play, @tracks, kick, pass.receiver)
+  }
+
+  @attempts.push(Attempt { action, pass, verdict, advice })
   flight = try verdict.flight()
   @ball.pass_to(pass.receiver, flight)
   flight.arrival()

@@ -95,3 +95,22 @@ test "each pass is judged as it would be with the whole play known" (
     }
   }
 }
+
+test "a coach who takes the advice gets a safe pass" (
+  starts: [(u8, u8); 5],
+  last: Step,
+  steps: List<Step>,
+) {
+  var play = with_a_pass(starts, last, steps)
+  timeline = resolve(play) catch _ { return }
+  index = timeline.attempts.find_where(attempt => attempt.advice is not none) else return
+  attempt = timeline.attempts[index]
+  kick = attempt.advice else panic("it has some")
+  play.actions[attempt.action].deed = :pass(Pass { ..attempt.pass, kick })
+  expect resolve(play).attempts[index].verdict is :safe(_, _)
+}
+
+test "no kick is advised when a defender is right in the way" {
+  attempt = resolved("defender Eli at 8,10 speed 4\npass Ana to Ben").attempts[0]
+  expect attempt.verdict is :risky(_, _) and attempt.advice is none
+}

@@ -1,5 +1,5 @@
 // Judges one pass: whether it can get there, and who could cut it out.
-import ./ball { Flight, Kick }
+import ./ball { Flight, Kick, KickSpeed }
 import ./geometry { Point }
 import ./play { Play, PlayerId }
 import ./threat { Chance, best_chance, can_touch, never_touches }
@@ -83,4 +83,21 @@ pub fn judge(play: Play, tracks: [Track], kick: Kick, receiver: PlayerId) -> Ver
   }
 
   :risky(flight, threats.sorted_by(threat => threat.chance.elapsed))
+}
+
+const hardest_advice = 25_000  // More than this is a shot, even from an adult.
+const advice_step = 500
+
+// Returns the gentlest harder kick that would be safe, to the next half meter a second.
+pub fn safer_kick(play: Play, tracks: [Track], kick: Kick, receiver: PlayerId) -> KickSpeed? {
+  require tracks.size == play.players.size and receiver < tracks.size
+  claim if result is some(speed) {
+    speed > kick.speed and judge(play, tracks, Kick { ..kick, speed }, receiver) is :safe(_, _)
+  }
+
+  for speed in (kick.speed + 1).round_up(advice_step)..=hardest_advice by advice_step {
+    if judge(play, tracks, Kick { ..kick, speed }, receiver) is :safe(_, _) { return speed }
+  }
+
+  none
 }
