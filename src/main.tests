@@ -75,3 +75,59 @@ test "a missing file or operand exits with 2" with scenarios {
     expect run_command("--help").stdout.contains("usage")
   })
 }
+
+const overlap: Str = embed "../examples/overlap.play"
+const too_early: Str = embed "../examples/too-early.play"
+const stuck: Str = embed "../examples/stuck.play"
+
+fn headlines(play: Str) -> List<Text> {
+  result = run_command("-", input: play)
+  result.stderr.lines().filter(line => not line.starts_with(" ")).map(line => Text(line))
+}
+
+test "each example shows what README.md says it does" with scenarios {
+  with_tool(() => {
+    expect headlines(overlap) == [
+      "pass 1 (Ana to Ben): safe",
+      "pass 2 (Ben to Ana): safe",
+      "pass 3 (Ana to Mia): safe",
+      "pass 4 (Mia to Cal): RISKY",
+    ]
+    expect headlines(too_early) == [
+      "pass 1 (Gus to Ana): safe",
+      "pass 2 (Ana to Ben): UNREACHABLE",
+      "Cal's run: not played",
+      "pass 3 (Ben to Cal): not played",
+    ]
+    expect headlines(stuck) == ["passes: these cues wait on each other:"]
+  })
+}
+
+test "a play with a word changed is drawn or refused, without a panic" (place: u16, source: u16) {
+  var words = overlap.replace("\n", " \n ").split(' ').map(word => Text(word))
+  words[Int(place) % words.size] = words[Int(source) % words.size]
+  play = notation.parse(words.join(" ")) catch _ { return }
+  resolved = timeline.resolve(play) catch _ { return }
+  expect picture.draw(play, resolved).ends_with("</svg>\n")
+}
+
+test "a play with every number at one of its limits is drawn" {
+  set_time_limit(120s)
+  (side, speed) = (each(5, 200), each("0.1", "15"))
+  play = notation.parse("""
+    pitch {side} by {side}
+    kick {each(1, 50)}
+    slowing {each("0.1", "20")}
+    reaction {each(0, 5)}
+    reach {each(0, 5)}
+    player Ana at 0,0 speed {speed}
+    player Ben at {side},{side} speed {speed}
+    defender Dev at 0,{side} speed {speed}
+    run Ben to 0,{side} then {side},0
+    run Dev to {side},0 when Ben receives wait 600
+    pass Ana to Ben
+    pass Ben to Ana when Ben arrives wait 600
+    """)
+  svg = picture.draw(play, timeline.resolve(play))
+  expect not svg.contains("NaN") and not svg.contains("Infinity")
+}

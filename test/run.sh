@@ -21,6 +21,15 @@ expect_text() {
 printf 'player Ana at 0,0 speed 5\nplayer Ben at 11,0 speed 5\npass Ana to Ben\n' > in
 expect_exit 0 "$PROGRAM" in
 expect_text err 'pass 1 (Ana to Ben): safe'
+expect_text out '</svg>'
+
+mv out printed.svg
+expect_exit 0 "$PROGRAM" - -o saved.svg < in
+cmp printed.svg saved.svg
+
+printf 'pass Ben to Ana when Ana receives\n' >> in
+expect_exit 1 "$PROGRAM" in
+expect_text err 'these cues wait on each other'
 
 expect_exit 2 "$PROGRAM" missing
 expect_text err 'no such file or folder'

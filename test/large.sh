@@ -1,0 +1,24 @@
+#!/bin/sh
+# Runs two full teams through 2,000 passes and 4,000 cued runs, far more than a coach would write.
+set -eu
+
+awk 'BEGIN {
+  print "pitch 105 by 68\nkick 22"
+  for (i = 0; i < 11; i++) {
+    printf "player A%d at %d,%d speed 6\n", i, 5 + 9 * i, 5 + (i * 23) % 60
+    printf "defender D%d at %d,%d speed 5\n", i, 8 + 9 * i, 5 + (i * 37) % 60
+  }
+  for (i = 0; i < 2000; i++) {
+    from = i % 11; to = (i + 1) % 11; n = int(i / 11) + 1
+    suffix = (n % 100 >= 11 && n % 100 <= 13) || n % 10 == 0 || n % 10 > 3 ? "th" \
+      : substr("stndrd", 2 * (n % 10) - 1, 2)
+    cue = sprintf("when A%d passes %d%s", from, n, suffix)
+    printf "pass A%d to A%d wait 0.5\n", from, to
+    printf "run A%d to %d,%d %s\n", to, (i * 31) % 100, (i * 17) % 68, cue
+    printf "run D%d to %d,%d %s\n", to, (i * 13) % 100, (i * 29) % 68, cue
+  }
+}' > large.play
+
+"$PROGRAM" large.play -o large.svg 2> report
+[ "$(grep -cE '^pass .*: (safe|RISKY)$' report)" = 2000 ]
+[ "$(tail -n 1 large.svg)" = '</svg>' ]
