@@ -16,3 +16,20 @@
 5. Nobody goes before their cue, or later than it asks.
 6. Cues that wait on each other are reported by name, and no others are blamed.
 7. The picture shows the play that was worked out.
+
+## Other rules
+- Players reach their speed and turn at once. A receiver keeps to their run, and doesn't go to meet
+  the ball. A ball that has stopped doesn't wait for them.
+- Only passes are judged. A defender never tackles a player who has the ball, and teammates never
+  block a pass.
+- While defenders react they keep to their own run. A sprint for the ball is only drawn as a ghost,
+  and doesn't change where they are for the next pass.
+- A flagged pass suggests the gentlest harder kick that's safe, in steps of 0.5 m/s up to 25. That's
+  for that pass alone, and taking it changes the times of later ones.
+- These are mistakes, which stop at the first and write no picture: a play with no pass, a pass by
+  someone who hasn't got the ball, to themselves or to a defender, a run above the player's speed, a
+  point off the pitch, a name or a setting given twice, and a cue for something that never happens.
+- Cues that wait on each other write no picture either. Every such circle is reported, with lines.
+- Settings and players can be on any line. A title takes the rest of its line, even a `#`.
+- `-o` refuses to name the play's own file.
+- The animation loops in real time, and holds still for 0.8 s before the play and 1.5 s after it.
