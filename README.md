@@ -83,7 +83,7 @@ Proved, for every play:
 The first two rest on checks at run time, as each run and pass is added: that it's within the
 player's speed, and that it doesn't start before the last one has ended. The last two are about the
 kick and the runs that are known when the pass is aimed. They take as given where a player is along
-a leg and where the ball is along its line, which are only tested.
+a leg, and how far the ball has rolled and when it stops, which are only tested.
 
 Only tested, on examples and on generated plays: that cues give the right times, that cues which
 wait on each other are named and no others are, that each pass leaves from its passer and no later

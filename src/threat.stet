@@ -18,6 +18,7 @@ pub fn Chance.intercepts(self) -> Bool { @miss <= 0 }
 
 // The defender can touch the ball when it has traveled for `elapsed`.
 pub spec fn can_touch(defender: Track, flight: Flight, defending: Defending, elapsed: Int) -> Bool {
+  opaque  // Only `chance_at` needs the geometry, which would slow the other proofs down.
   ball = flight.position(elapsed)
   if elapsed <= defending.reaction {
     is_within(defender.position(flight.kick.time + elapsed), ball, defending.reach)
@@ -53,11 +54,8 @@ fn chance_at(defender: Track, flight: Flight, defending: Defending, elapsed: Tim
 // defender who gets there just as the receiver does counts as intercepting.
 pub fn best_chance(defender: Track, flight: Flight, defending: Defending) -> Chance {
   claim result.elapsed <= flight.duration
-  claim if result.intercepts() {
-    can_touch(defender, flight, defending, result.elapsed)
-  } else {
-    never_touches(defender, flight, defending)
-  }
+  claim if result.intercepts() { can_touch(defender, flight, defending, result.elapsed) }
+  claim if not result.intercepts() { never_touches(defender, flight, defending) }
 
   var best = chance_at(defender, flight, defending, 0)
   if best.intercepts() { return best }

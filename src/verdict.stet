@@ -32,6 +32,14 @@ pub fn Verdict.rating(self) -> Rating {
   }
 }
 
+spec fn is_real(threat: Threat, play: Play, tracks: [Track], flight: Flight) -> Bool {
+  opaque
+  threat.defender < min(tracks.size, play.players.size)
+    and play.players[threat.defender].side == :defense
+    and threat.chance.elapsed <= flight.duration
+    and can_touch(tracks[threat.defender], flight, play.settings.defending, threat.chance.elapsed)
+}
+
 // `tracks` has a track for each player.
 pub fn judge(play: Play, tracks: [Track], kick: Kick, receiver: PlayerId) -> Verdict {
   require tracks.size == play.players.size and receiver < tracks.size
@@ -48,17 +56,7 @@ pub fn judge(play: Play, tracks: [Track], kick: Kick, receiver: PlayerId) -> Ver
 
   // Nor is it called risky unless one could.
   claim if result is :risky(flight, threats) {
-    threats.size > 0 and every threat in threats {
-      threat.defender < tracks.size
-        and play.players[threat.defender].side == :defense
-        and threat.chance.elapsed <= flight.duration
-        and can_touch(
-          tracks[threat.defender],
-          flight,
-          play.settings.defending,
-          threat.chance.elapsed,
-        )
-    }
+    threats.size > 0 and every threat in threats { is_real(threat, play, tracks, flight) }
   }
 
   flight = kick.aim_at(tracks[receiver])
@@ -66,6 +64,7 @@ pub fn judge(play: Play, tracks: [Track], kick: Kick, receiver: PlayerId) -> Ver
 
   var threats = List<Threat>(), misses = List<Threat>()
   for defender, player in play.players {
+    invariant every threat in threats { is_real(threat, play, tracks, flight) }
     invariant threats.size > 0 or every id in 0..defender {
       if play.players[id].side == :defense {
         never_touches(tracks[id], flight, play.settings.defending)
@@ -82,7 +81,9 @@ pub fn judge(play: Play, tracks: [Track], kick: Kick, receiver: PlayerId) -> Ver
     return :safe(flight, misses.min_by(threat => threat.chance.miss))
   }
 
-  :risky(flight, threats.sorted_by(threat => threat.chance.elapsed))
+  threats.sort_by(threat => threat.chance.elapsed)
+  prove every threat in threats { is_real(threat, play, tracks, flight) }
+  :risky(flight, threats)
 }
 
 const hardest_advice = 25_000  // More than this is a shot, even from an adult.
