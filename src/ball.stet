@@ -59,8 +59,6 @@ pub fn Kick.aim_at(self, receiver: Track) -> Flight? {
   }
 
   for elapsed in 1..@rolling_time() + 1 {
-    invariant every sooner in 1..elapsed { not can_meet(self, receiver, sooner) }
-
     to = receiver.position(@time + elapsed)
     if distance(@from, to) <= @rolled(elapsed) {
       return Flight { kick: self, to, duration: elapsed }

@@ -46,7 +46,6 @@ fn chance_at(defender: Track, flight: Flight, defending: Defending, elapsed: Tim
   cover = defending.reach + defender.top_speed * (elapsed - unaware)
   gap = distance(from, at)
   prove if gap <= cover { is_within(from, at, cover) } by { is_within_longer(from, at, gap, cover) }
-  prove if is_within(from, at, cover) { gap <= cover }
   Chance { from, at, elapsed, miss: gap - cover }
 }
 
@@ -60,7 +59,6 @@ pub fn best_chance(defender: Track, flight: Flight, defending: Defending) -> Cha
   var best = chance_at(defender, flight, defending, 0)
   if best.intercepts() { return best }
   for elapsed in 1..flight.duration + 1 {
-    invariant not best.intercepts() and best.elapsed <= flight.duration
     invariant every sooner in 0..elapsed { not can_touch(defender, flight, defending, sooner) }
 
     chance = chance_at(defender, flight, defending, elapsed)

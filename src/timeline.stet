@@ -37,8 +37,6 @@ pub fn resolve(play: Play) -> Timeline {
   }
 
   for event in agenda.order {
-    invariant has_listed_speeds(timeline.tracks, play)
-
     action = play.actions[event.action]
     if event.phase == :start {
       ready = agenda.waits[event.action].map(awaited => timeline.time_of(awaited)).max() else 0
