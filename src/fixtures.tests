@@ -1,6 +1,9 @@
 // Helpers that several test files share.
+import ./ball { Slowing }
 import ./geometry { Point, meter }
-import ./play { Action, Deed, Event, Pass, Phase, Play, Player, Run, Settings }
+import ./notation
+import ./play { Action, Deed, Event, Pass, Phase, Play, Player, Run, Settings, ordinal }
+import ./threat { Reaction }
 
 // A point in whole meters.
 pub fn spot(x: Int, y: Int) -> Point { Point { x: x * meter, y: y * meter } }
@@ -67,11 +70,81 @@ pub fn generated_play(starts: [(u8, u8); 5], steps: [Step], may_look_ahead: Bool
   play
 }
 
-// `last` is always a pass, so its `is_pass` is free to choose whether cues may look ahead.
-pub fn with_a_pass(starts: [(u8, u8); 5], last: Step, steps: [Step]) -> Play {
-  var all = copy steps.first_items(12)
-  all.push(Step { ..last, is_pass: true })
-  generated_play(starts, all, may_look_ahead: last.is_pass)
+type Millimeters = Int where 0 <= it <= 5000
+
+// The makings of a whole play. A setting that's none keeps its default. `last` is always a pass, so
+// its `is_pass` is free to choose whether cues may look ahead.
+pub data Sketch {
+  starts: [(u8, u8); 5],
+  last: Step,
+  steps: List<Step>,
+  slowing: Slowing?,
+  reaction: Reaction?,
+  reach: Millimeters?,
+}
+
+// The play that's meant, which hasn't been through the notation.
+pub fn Sketch.intended(self) -> Play {
+  var all = copy @steps.first_items(12)
+  all.push(Step { ..@last, is_pass: true })
+  var play = generated_play(@starts, all, may_look_ahead: @last.is_pass)
+  if @slowing is some(slowing) { play.settings.slowing = slowing }
+  if @reaction is some(reaction) { play.settings.defending.reaction = reaction }
+  if @reach is some(reach) { play.settings.defending.reach = reach * 1000 }
+  play
+}
+
+// The play as the program gets it from a coach.
+pub fn Sketch.play(self) -> Play {
+  notation.parse(written(@intended())) catch e { panic("{e.message}") }
+}
+
+// Writes the actions first, so that each is on the line that it says.
+pub fn written(play: Play) -> Text {
+  var lines = play.actions.map(action => written_action(play, action))
+  for player in play.players {
+    kind = if player.side == :attack { "player" } else { "defender" }
+    lines.push("{kind} {player.name} at {written_spot(player.start)} speed {decimal(player.speed)}")
+  }
+
+  lines.push("slowing {decimal(play.settings.slowing)}")
+  lines.push("reaction {decimal(play.settings.defending.reaction)}")
+  lines.push("reach {decimal(play.settings.defending.reach / 1000)}")
+  lines.join("\n")
+}
+
+fn decimal(thousandths: Int) -> Text { "{thousandths / 1000}.{(thousandths % 1000).zero_pad(3)}" }
+
+fn written_spot(point: Point) -> Text { "{decimal(point.x / 1000)},{decimal(point.y / 1000)}" }
+
+fn written_action(play: Play, action: Action) -> Text {
+  name = play.players[action.player].name
+  deed = match action.deed {
+    :run(run) => {
+      stops = run.stops.map(stop => written_spot(stop)).join(" then ")
+      "run {name} to {stops} speed {decimal(run.speed)}"
+    }
+    :pass(pass) => "pass {name} to {play.players[pass.receiver].name} kick {decimal(pass.kick)}"
+  }
+
+  cues = action.cues.map(cue => written_cue(play, cue)).join(" and ")
+  "{deed}{if cues.is_empty() { "" } else { " when {cues}" }} wait {decimal(action.wait)}"
+}
+
+fn written_cue(play: Play, cue: Event) -> Text {
+  phrase = phrase_for(play, play.actions[cue.action], cue.phase)
+  which = play.actions[..=cue.action].count(other => phrase_for(play, other, cue.phase) == phrase)
+  "{phrase} {ordinal(which)}"
+}
+
+fn phrase_for(play: Play, action: Action, phase: Phase) -> Text {
+  name = play.players[action.player].name
+  match (action.deed, phase) {
+    (:run(_), :start) => "{name} starts"
+    (:run(_), :end) => "{name} arrives"
+    (:pass(_), :start) => "{name} passes"
+    (:pass(pass), :end) => "{play.players[pass.receiver].name} receives"
+  }
 }
 
 // What an event waits for, worked out slowly from README.md's words.

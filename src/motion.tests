@@ -1,4 +1,4 @@
-import ./fixtures { Step, spot, with_a_pass }
+import ./fixtures { Sketch, spot }
 import ./timeline { resolve }
 
 test "a track becomes an animation that holds still at both ends" {
@@ -57,12 +57,8 @@ fn error_at(element: Html, time: Time, point: Point) -> F64 {
   (x - F64(point.x) / 1e4).hypot(y - F64(point.y) / 1e4)
 }
 
-test "the animation shows each player and the ball where they are" (
-  starts: [(u8, u8); 5],
-  last: Step,
-  steps: List<Step>,
-) {
-  timeline = resolve(with_a_pass(starts, last, steps)) catch _ { return }
+test "the animation shows each player and the ball where they are" (sketch: Sketch) {
+  timeline = resolve(sketch.play()) catch _ { return }
   stage = Stage {
     pixels_per_meter: 100.0,
     end: timeline.times.values().max() else panic("a pass is tried"),

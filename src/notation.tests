@@ -1,4 +1,4 @@
-import ./fixtures { spot }
+import ./fixtures { Sketch, spot, written }
 import ./geometry { meter }
 import ./threat { Defending }
 
@@ -111,4 +111,9 @@ test "a cue has to name exactly one event" {
   expect complaint(start + "Ben arrives") == "7: \"Ben arrives\" never happens in this play"
   expect complaint(start + "Ben shouts")
     == "7: expected starts, arrives, passes or receives, but found \"shouts\""
+}
+
+test "a generated play reads back as it was meant" (sketch: Sketch) {
+  play = sketch.intended()
+  expect parse(written(play)) == play
 }

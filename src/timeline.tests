@@ -1,4 +1,4 @@
-import ./fixtures { Step, needs_of, spot, team, with_a_pass }
+import ./fixtures { Sketch, needs_of, spot, team }
 import ./geometry { Point, distance }
 import ./notation
 import ./possession { Transfer }
@@ -50,12 +50,8 @@ test "after an unreachable pass the passer keeps the ball, and what waits for it
   expect timeline.span(4) == (30_000, 31_000)
 }
 
-test "everyone goes just when their cues say" (
-  starts: [(u8, u8); 5],
-  last: Step,
-  steps: List<Step>,
-) {
-  play = with_a_pass(starts, last, steps)
+test "everyone goes just when their cues say" (sketch: Sketch) {
+  play = sketch.play()
   timeline = resolve(play) catch _ { return }  // cues.tests checks which plays are refused.
   for id, action in play.actions {
     needs = needs_of(play, Event { action: id, phase: :start })
@@ -75,18 +71,14 @@ test "everyone goes just when their cues say" (
 }
 
 // A pass is aimed before later runs are known, so this checks that they couldn't have mattered.
-test "each pass is judged as it would be with the whole play known" (
-  starts: [(u8, u8); 5],
-  last: Step,
-  steps: List<Step>,
-) {
-  play = with_a_pass(starts, last, steps)
+test "each pass is judged as it would be with the whole play known" (sketch: Sketch) {
+  play = sketch.play()
   timeline = resolve(play) catch _ { return }
   for index, attempt in timeline.attempts {
     passer = play.actions[attempt.action].player
     time = timeline.time_of(Event { action: attempt.action, phase: :start })
     from = timeline.tracks[passer].position(time)
-    kick = Kick { from, time, speed: attempt.pass.kick, slowing: 2000 }
+    kick = Kick { from, time, speed: attempt.pass.kick, slowing: play.settings.slowing }
     expect attempt.verdict == judge(play, timeline.tracks, kick, attempt.pass.receiver)
     if attempt.verdict.flight() is some(flight) {
       expect timeline.ball.transfers[index]
@@ -96,12 +88,8 @@ test "each pass is judged as it would be with the whole play known" (
   }
 }
 
-test "a coach who takes the advice gets a safe pass" (
-  starts: [(u8, u8); 5],
-  last: Step,
-  steps: List<Step>,
-) {
-  var play = with_a_pass(starts, last, steps)
+test "a coach who takes the advice gets a safe pass" (sketch: Sketch) {
+  var play = sketch.play()
   timeline = resolve(play) catch _ { return }
   index = timeline.attempts.find_where(attempt => attempt.advice is not none) else return
   attempt = timeline.attempts[index]
