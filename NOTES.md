@@ -24,6 +24,8 @@
   block a pass.
 - While defenders react they keep to their own run. A sprint for the ball is only drawn as a ghost,
   and doesn't change where they are for the next pass.
+- A ball that comes within a defender's reach between two milliseconds counts. To be sure of that,
+  reach is stretched a little: by under 0.2 mm at the defaults, and by 3.3 cm at the very most.
 - A flagged pass suggests the gentlest harder kick that's safe, in steps of 0.5 m/s up to 25. That's
   for that pass alone, and taking it changes the times of later ones.
 - These are mistakes, which stop at the first and write no picture: a play with no pass, a pass by

@@ -24,11 +24,15 @@ pub proof fn is_within_longer(a: Point, b: Point, length: Int, longer: Int) {
   claim is_within(a, b, longer)
 }
 
+pub fn squared_distance(a: Point, b: Point) -> Int {
+  (a.x - b.x) * (a.x - b.x) + (a.y - b.y) * (a.y - b.y)
+}
+
 // Rounds up, so that comparing it with a whole length gives the exact answer.
 pub fn distance(a: Point, b: Point) -> Distance {
   claim is_within(a, b, result) and not is_within(a, b, result - 1)
 
-  square = (a.x - b.x) * (a.x - b.x) + (a.y - b.y) * (a.y - b.y)
+  square = squared_distance(a, b)
   root = square.isqrt()
   if root * root == square { root } else { root + 1 }
 }

@@ -1,6 +1,8 @@
 // Whether a defender could get to a pass first.
 import ./ball { Flight }
-import ./geometry { Point, Time, distance, is_within, is_within_longer, meter, second }
+import ./geometry {
+  Distance, Point, Time, distance, is_within, is_within_longer, meter, second, squared_distance,
+}
 import ./track { Track }
 
 pub type Reaction = Int where 0 <= it <= 5 * second
@@ -16,17 +18,42 @@ pub data Chance { from: Point, at: Point, elapsed: Time, miss: Int }
 
 pub fn Chance.intercepts(self) -> Bool { @miss <= 0 }
 
+// The ball is only looked at once a millisecond. If it comes within `cover` of a defender between
+// two looks, then at the nearer one it's at most `drift` farther along its path.
+spec fn is_in_reach(defender: Point, ball: Point, cover: Int, drift: Int) -> Bool {
+  (dx, dy) = (defender.x - ball.x, defender.y - ball.y)
+  dx * dx + dy * dy <= cover * cover + drift * drift
+}
+
+// Returns how far short the defender falls, which is 0 or less if they can take the ball.
+fn miss_by(defender: Point, ball: Point, cover: Int, drift: Distance) -> Int {
+  require cover >= 0
+  claim (result <= 0) == is_in_reach(defender, ball, cover, drift)
+
+  gap = distance(defender, ball)
+  prove if gap <= cover { is_within(defender, ball, cover) } by {
+    is_within_longer(defender, ball, gap, cover)
+  }
+
+  if gap <= cover { return gap - cover }
+  if squared_distance(defender, ball) <= cover * cover + drift * drift { 0 } else { gap - cover }
+}
+
 // The defender can touch the ball when it has traveled for `elapsed`.
 pub spec fn can_touch(defender: Track, flight: Flight, defending: Defending, elapsed: Int) -> Bool {
   opaque  // Only `chance_at` needs the geometry, which would slow the other proofs down.
   ball = flight.position(elapsed)
+
+  // How far they can close in half a millisecond.
+  drift = (flight.kick.speed + defender.top_speed) / 2
   if elapsed <= defending.reaction {
-    is_within(defender.position(flight.kick.time + elapsed), ball, defending.reach)
+    is_in_reach(defender.position(flight.kick.time + elapsed), ball, defending.reach, drift)
   } else {
-    is_within(
+    is_in_reach(
       defender.position(flight.kick.time + defending.reaction),
       ball,
       defending.reach + defender.top_speed * (elapsed - defending.reaction),
+      drift,
     )
   }
 }
@@ -44,9 +71,8 @@ fn chance_at(defender: Track, flight: Flight, defending: Defending, elapsed: Tim
   from = defender.position(flight.kick.time + unaware)
   at = flight.position(elapsed)
   cover = defending.reach + defender.top_speed * (elapsed - unaware)
-  gap = distance(from, at)
-  prove if gap <= cover { is_within(from, at, cover) } by { is_within_longer(from, at, gap, cover) }
-  Chance { from, at, elapsed, miss: gap - cover }
+  drift = (flight.kick.speed + defender.top_speed) / 2
+  Chance { from, at, elapsed, miss: miss_by(from, at, cover, drift) }
 }
 
 // Returns the defender's first chance to intercept, or if there's none, their nearest miss. A

@@ -56,3 +56,24 @@ test "a defender whose own run crosses the ball is never called safe" (
 
   if touches { expect best_chance(defender, flight, defending).intercepts() }
 }
+
+test "the ball can't slip past a defender between two milliseconds" (
+  millimeters: u16,
+  reach: Reach,
+) {
+  // The defender never reacts, and the ball passes at the very edge of their reach.
+  beside = Point { x: 10 * meter + 1000 * (Int(millimeters) % 21_000), y: 20 * meter + reach }
+  expect best_chance(Track(beside, 100), flight, Defending { reaction: 5000, reach }).intercepts()
+}
+
+test "a defender who's on the line with no reach, or just their reach from it, blocks the ball" {
+  no_reach = Defending { ..usual, reach: 0 }
+  expect best_chance(Track(spot(11, 20), 4000), flight, no_reach).intercepts()
+  expect best_chance(Track(Point { x: 11 * meter, y: 20_500_000 }, 4000), flight, usual)
+    .intercepts()
+}
+
+test "a defender who's a millimeter out of reach doesn't block the ball" {
+  chance = best_chance(Track(Point { x: 11 * meter, y: 20_501_000 }, 4000), flight, usual)
+  expect not chance.intercepts()
+}
