@@ -1,4 +1,5 @@
 // Helpers that several test files share.
+import random
 import ./ball { Slowing }
 import ./geometry { Point, meter }
 import ./notation
@@ -27,7 +28,7 @@ pub data Step {
   wait: u8,
 }
 
-fn spot_from(pair: (u8, u8)) -> Point { spot(pair.0 % 31, pair.1 % 21) }
+fn spot_from(bytes: (u8, u8)) -> Point { spot(bytes.0 % 31, bytes.1 % 21) }
 
 // Makes a play for three attackers and two defenders. Without `may_look_ahead`, cues only name
 // earlier actions, so they can't wait on each other.
@@ -81,6 +82,38 @@ pub data Sketch {
   slowing: Slowing?,
   reaction: Reaction?,
   reach: Millimeters?,
+}
+
+// A sketch whose numbers are spread evenly, and whose cues don't look ahead.
+pub fn seeded_sketch(seed: Int) -> Sketch {
+  var rng = random.new(u64(seed))
+  Sketch {
+    starts: [pair(edit rng), pair(edit rng), pair(edit rng), pair(edit rng), pair(edit rng)],
+    last: Step { ..seeded_step(edit rng), is_pass: false },
+    steps: List.filled_by(rng.below(13), _ => seeded_step(edit rng)),
+    slowing: 100 + rng.below(5000),
+    reaction: rng.below(1500),
+    reach: if rng.below(4) == 0 { 0 } else { rng.below(1500) },
+  }
+}
+
+fn byte(edit rng: random.Rng) -> u8 { u8(rng.below(256)) }
+
+fn pair(edit rng: random.Rng) -> (u8, u8) { (byte(edit rng), byte(edit rng)) }
+
+fn seeded_step(edit rng: random.Rng) -> Step {
+  Step {
+    is_pass: rng.below(3) == 0,
+    player: byte(edit rng),
+    stops: [pair(edit rng), pair(edit rng)],
+    pace: byte(edit rng),
+    cues: [seeded_cue(edit rng), seeded_cue(edit rng)],
+    wait: byte(edit rng),
+  }
+}
+
+fn seeded_cue(edit rng: random.Rng) -> (u8, Phase)? {
+  if rng.below(2) == 0 { none } else { (byte(edit rng), Phase.all[rng.below(2)]) }
 }
 
 // The play that's meant, which hasn't been through the notation.
