@@ -37,9 +37,38 @@ pub fn distance(a: Point, b: Point) -> Distance {
   if root * root == square { root } else { root + 1 }
 }
 
+// `middle` is part / whole of the way from a to b, to within a micrometer.
+spec fn is_share(middle: Int, a: Int, b: Int, part: Int, whole: Int) -> Bool {
+  -whole < (middle - a) * whole - (b - a) * part < whole
+}
+
+spec fn share(a: Int, b: Int, part: Int, whole: Int) -> Int {
+  opaque
+
+  require 0 <= part <= whole and whole > 0
+  claim is_share(result, a, b, part, whole) and min(a, b) <= result <= max(a, b)
+  claim if part == 0 { result == a }
+  claim if part == whole { result == b }
+
+  a + (b - a) * part / whole
+}
+
+// What claims use for `between`, since their times have no limit.
+pub spec fn partway(a: Point, b: Point, part: Int, whole: Int) -> Point {
+  opaque
+
+  require 0 <= part <= whole and whole > 0
+  claim is_share(result.x, a.x, b.x, part, whole) and is_share(result.y, a.y, b.y, part, whole)
+  claim if part == 0 or a == b { result == a }
+  claim if part == whole { result == b }
+
+  Point { x: share(a.x, b.x, part, whole), y: share(a.y, b.y, part, whole) }
+}
+
 // Returns the point that's part / whole of the way from a to b.
 pub fn between(a: Point, b: Point, part: Int, whole: Int) -> Point {
   require 0 <= part <= whole and whole > 0
+  claim result == partway(a, b, part, whole)
   claim if part == 0 { result == a }
   claim if part == whole { result == b }
 

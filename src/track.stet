@@ -1,5 +1,5 @@
 // Where one player is at every moment.
-import ./geometry { Point, Time, between, distance, is_within, is_within_longer }
+import ./geometry { Point, Time, between, distance, is_within, is_within_longer, partway }
 
 // In millimeters a second. The top is above any sprinter's.
 pub type RunSpeed = Int where 100 <= it <= 15_000
@@ -9,6 +9,9 @@ pub data Waypoint { time: Time, point: Point }
 // The player moves steadily from each waypoint to the next, and stands at the last one.
 pub type Track { pub readonly top_speed: RunSpeed, pub readonly waypoints: List<Waypoint> }
   claim @waypoints.size > 0 and @waypoints[0].time == 0
+  claim every j in 0..@waypoints.size {
+    every i in 0..j { @waypoints[i].time < @waypoints[j].time }
+  }
   // Nobody runs faster than their listed speed.
   claim every i in 1..@waypoints.size { is_possible(@waypoints[i - 1], @waypoints[i], @top_speed) }
 
@@ -16,8 +19,45 @@ spec fn is_possible(from: Waypoint, to: Waypoint, speed: Int) -> Bool {
   from.time < to.time and is_within(from.point, to.point, speed * (to.time - from.time))
 }
 
+// Where the player is: partway to the first waypoint that's still ahead, or else at the last.
+pub spec fn place_at(track: Track, time: Int) -> Point {
+  opaque
+  ahead = track.waypoints.find_where(waypoint => waypoint.time > time) else return track.end().point
+  if ahead == 0 { return track.waypoints[0].point }
+  (from, to) = (track.waypoints[ahead - 1], track.waypoints[ahead])
+  partway(from.point, to.point, time - from.time, to.time - from.time)
+}
+
+// The two tracks are one player's, and only differ after `time`.
+pub spec fn agree_until(a: Track, b: Track, time: Int) -> Bool {
+  a.top_speed == b.top_speed
+    and every moment in 0..time + 1 { place_at(a, moment) == place_at(b, moment) }
+}
+
+// The player stands at `point` from `time` on.
+pub spec fn rests_from(track: Track, time: Int, point: Point) -> Bool {
+  every moment: Time {
+    if moment >= time { place_at(track, moment) == point }
+  }
+}
+
+pub proof fn rests_at_the_end(track: Track) {
+  claim rests_from(track, track.end().time, track.end().point)
+}
+
+// The least whole number of milliseconds in which `speed` covers the way from a to b.
+pub spec fn leg_time(a: Point, b: Point, speed: RunSpeed) -> Int {
+  opaque
+
+  claim result >= 0 and (result == 0) == (a == b)
+  claim (result - 1) * speed < distance(a, b) <= result * speed
+
+  distance(a, b).ceil_div(speed)
+}
+
 pub fn Track.new(start: Point, top_speed: RunSpeed) -> Track {
   claim result.top_speed == top_speed
+  claim result.end() == Waypoint { time: 0, point: start }
 
   Track { top_speed, waypoints: [Waypoint { time: 0, point: start }] }
 }
@@ -27,6 +67,8 @@ pub fn Track.end(self) -> Waypoint { @waypoints[@waypoints.size - 1] }
 pub fn Track.stand_until(edit self, time: Time) {
   require time >= @end().time
   claim @top_speed == old @top_speed
+  claim @end() == Waypoint { time, point: (old self).end().point }
+  claim every moment: Time { place_at(self, moment) == place_at(old self, moment) }
 
   last = @end()
   if time > last.time { @waypoints.push(Waypoint { time, point: last.point }) }
@@ -35,8 +77,9 @@ pub fn Track.stand_until(edit self, time: Time) {
 // The time is rounded up, so the player is never faster than `speed`.
 pub fn Track.run_to(edit self, point: Point, speed: RunSpeed) {
   require speed <= @top_speed
-  claim @top_speed == old @top_speed
+  claim agree_until(old self, self, (old self).end().time)
   claim @end().point == point
+  claim @end().time == (old self).end().time + leg_time((old self).end().point, point, speed)
 
   last = @end()
   if point == last.point { return }
@@ -47,6 +90,8 @@ pub fn Track.run_to(edit self, point: Point, speed: RunSpeed) {
 }
 
 pub fn Track.position(self, time: Time) -> Point {
+  claim result == place_at(self, time)
+
   passed = @waypoints.partition_point(waypoint => waypoint.time <= time)
   from = @waypoints[passed - 1]
   to = @waypoints.get(passed) else return from.point
