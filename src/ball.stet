@@ -1,6 +1,6 @@
 // How a kicked ball rolls, and where it can meet a runner.
-import ./geometry { Point, Time, between, distance, is_within, second }
-import ./track { Track }
+import ./geometry { Point, Time, between, distance, is_within, is_within_longer, partway, second }
+import ./track { Track, place_at }
 
 pub type KickSpeed = Int where 1000 <= it <= 50_000  // In millimeters a second.
 pub type Slowing = Int where 100 <= it <= 20_000     // The millimeters a second lost each second.
@@ -9,16 +9,31 @@ pub type Slowing = Int where 100 <= it <= 20_000     // The millimeters a second
 pub data Kick { from: Point, time: Time, speed: KickSpeed, slowing: Slowing }
 
 // How long the ball keeps moving.
-pub fn Kick.rolling_time(self) -> Time { @speed * second / @slowing }
+pub fn Kick.rolling_time(self) -> Time {
+  // It's the last whole millisecond at which the ball hasn't lost more speed than it had.
+  claim @slowing * result <= @speed * second < @slowing * (result + 1)
+
+  @speed * second / @slowing
+}
 
 // How far the ball has rolled: v t - a t² / 2.
 pub fn Kick.rolled(self, elapsed: Time) -> Int {
   require elapsed <= @rolling_time()
 
-  // The ball never rolls backward, or faster than it was kicked.
+  // It's the time by the average of the first and last speeds, rounded up to a micrometer.
+  spec first = @speed * second
+  spec last = first - @slowing * elapsed
+  claim (result - 1) * 2 * second < (first + last) * elapsed <= result * 2 * second
+
+  // The ball is never behind its passer, or faster than it was kicked.
   claim 0 <= result <= @speed * elapsed
 
   @speed * elapsed - @slowing * elapsed * elapsed / (2 * second)
+}
+
+pub proof fn never_rolls_backward(kick: Kick, sooner: Time, later: Time) {
+  require sooner <= later <= kick.rolling_time()
+  claim kick.rolled(sooner) <= kick.rolled(later)
 }
 
 pub fn Kick.range(self) -> Int { @rolled(@rolling_time()) }
@@ -33,6 +48,12 @@ pub fn Flight.length(self) -> Int { distance(@kick.from, @to) }
 pub fn Flight.position(self, elapsed: Time) -> Point {
   require elapsed <= @duration
 
+  // The ball is on the straight line, as far along it as it has rolled.
+  spec whole = distance(@kick.from, @to)
+  spec part = min(@kick.rolled(elapsed), whole)
+  claim result == if whole == 0 { @to } else { partway(@kick.from, @to, part, whole) }
+  claim if elapsed == 0 { result == @kick.from }
+
   // The ball is stopped partway through a millisecond, so it could roll a little past the end.
   length = @length()
   rolled = @kick.rolled(elapsed)
@@ -41,22 +62,28 @@ pub fn Flight.position(self, elapsed: Time) -> Point {
 
 // If it were aimed at where the receiver will be after `elapsed`, the ball would be there by then.
 spec fn can_meet(kick: Kick, receiver: Track, elapsed: Int) -> Bool {
-  is_within(kick.from, receiver.position(kick.time + elapsed), kick.rolled(elapsed))
+  0 <= elapsed <= kick.rolling_time()
+    and is_within(kick.from, place_at(receiver, kick.time + elapsed), kick.rolled(elapsed))
+}
+
+// The ball ends up where the receiver is just then, and couldn't have met them sooner.
+pub spec fn is_aimed(flight: Flight, receiver: Track) -> Bool {
+  flight.to == place_at(receiver, flight.kick.time + flight.duration)
+    and flight.position(flight.duration) == flight.to
+    and can_meet(flight.kick, receiver, flight.duration)
+    and every sooner in 1..flight.duration { not can_meet(flight.kick, receiver, sooner) }
+}
+
+// The ball would stop before it could meet the receiver.
+pub spec fn falls_short(kick: Kick, receiver: Track) -> Bool {
+  every elapsed in 1..kick.rolling_time() + 1 { not can_meet(kick, receiver, elapsed) }
 }
 
 // Aims at the first place where the ball can meet the receiver, or returns none if it would stop
 // before it could. A runner may cross in and out of range, so this tries every millisecond.
 pub fn Kick.aim_at(self, receiver: Track) -> Flight? {
-  claim if result is some(flight) {
-    flight.kick == self
-      and flight.to == receiver.position(flight.arrival())
-      and can_meet(self, receiver, flight.duration)
-      and every sooner in 1..flight.duration { not can_meet(self, receiver, sooner) }
-  }
-
-  claim if result is none {
-    every elapsed in 1..@rolling_time() + 1 { not can_meet(self, receiver, elapsed) }
-  }
+  claim if result is some(flight) { flight.kick == self and is_aimed(flight, receiver) }
+  claim (result is none) == falls_short(self, receiver)
 
   for elapsed in 1..@rolling_time() + 1 {
     to = receiver.position(@time + elapsed)

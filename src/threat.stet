@@ -3,7 +3,7 @@ import ./ball { Flight }
 import ./geometry {
   Distance, Point, Time, distance, is_within, is_within_longer, meter, second, squared_distance,
 }
-import ./track { Track }
+import ./track { Track, place_at }
 
 pub type Reaction = Int where 0 <= it <= 5 * second
 pub type Reach = Int where 0 <= it <= 5 * meter
@@ -42,15 +42,16 @@ fn miss_by(defender: Point, ball: Point, cover: Int, drift: Distance) -> Int {
 // The defender can touch the ball when it has traveled for `elapsed`.
 pub spec fn can_touch(defender: Track, flight: Flight, defending: Defending, elapsed: Int) -> Bool {
   opaque  // Only `chance_at` needs the geometry, which would slow the other proofs down.
+  if not (0 <= elapsed <= flight.duration) { return false }
   ball = flight.position(elapsed)
 
   // How far they can close in half a millisecond.
   drift = (flight.kick.speed + defender.top_speed) / 2
   if elapsed <= defending.reaction {
-    is_in_reach(defender.position(flight.kick.time + elapsed), ball, defending.reach, drift)
+    is_in_reach(place_at(defender, flight.kick.time + elapsed), ball, defending.reach, drift)
   } else {
     is_in_reach(
-      defender.position(flight.kick.time + defending.reaction),
+      place_at(defender, flight.kick.time + defending.reaction),
       ball,
       defending.reach + defender.top_speed * (elapsed - defending.reaction),
       drift,
