@@ -63,10 +63,23 @@ pub spec fn never_touches(defender: Track, flight: Flight, defending: Defending)
   every elapsed in 0..flight.duration + 1 { not can_touch(defender, flight, defending, elapsed) }
 }
 
+// The chance is the defender's first, and says where the ball is then.
+pub spec fn is_first_touch(
+  chance: Chance,
+  defender: Track,
+  flight: Flight,
+  defending: Defending,
+) -> Bool {
+  chance.elapsed <= flight.duration
+    and chance.at == flight.position(chance.elapsed)
+    and can_touch(defender, flight, defending, chance.elapsed)
+    and every sooner in 0..chance.elapsed { not can_touch(defender, flight, defending, sooner) }
+}
+
 fn chance_at(defender: Track, flight: Flight, defending: Defending, elapsed: Time) -> Chance {
   require elapsed <= flight.duration
   claim result.intercepts() == can_touch(defender, flight, defending, elapsed)
-  claim result.elapsed == elapsed
+  claim result.elapsed == elapsed and result.at == flight.position(elapsed)
 
   unaware = min(elapsed, defending.reaction)
   from = defender.position(flight.kick.time + unaware)
@@ -80,7 +93,7 @@ fn chance_at(defender: Track, flight: Flight, defending: Defending, elapsed: Tim
 // defender who gets there just as the receiver does counts as intercepting.
 pub fn best_chance(defender: Track, flight: Flight, defending: Defending) -> Chance {
   claim result.elapsed <= flight.duration
-  claim if result.intercepts() { can_touch(defender, flight, defending, result.elapsed) }
+  claim if result.intercepts() { is_first_touch(result, defender, flight, defending) }
   claim if not result.intercepts() { never_touches(defender, flight, defending) }
 
   var best = chance_at(defender, flight, defending, 0)
@@ -94,4 +107,29 @@ pub fn best_chance(defender: Track, flight: Flight, defending: Defending) -> Cha
   }
 
   best
+}
+
+// Even with no reach, a defender who can put themselves where the ball is can touch it.
+pub proof fn a_body_in_the_way_counts(
+  defender: Track,
+  flight: Flight,
+  defending: Defending,
+  elapsed: Time,
+) {
+  require elapsed <= flight.duration
+
+  spec ball = flight.position(elapsed)
+  spec sprint = max(elapsed - defending.reaction, 0)
+  spec from = place_at(defender, flight.kick.time + elapsed - sprint)
+  claim if is_within(from, ball, defender.top_speed * sprint) {
+    not never_touches(defender, flight, defending)
+  } by {
+    is_within_longer(
+      from,
+      ball,
+      defender.top_speed * sprint,
+      defending.reach + defender.top_speed * sprint,
+    )
+    prove can_touch(defender, flight, defending, elapsed)
+  }
 }

@@ -1,9 +1,9 @@
 // Judges one pass: whether it can get there, and who could cut it out.
-import ./ball { Flight, Kick, KickSpeed }
+import ./ball { Flight, Kick, KickSpeed, falls_short, is_aimed }
 import ./geometry { Point }
 import ./play { Play, PlayerId }
-import ./threat { Chance, best_chance, can_touch, never_touches }
-import ./track { Track }
+import ./threat { Chance, best_chance, is_first_touch, never_touches }
+import ./track { Track, place_at }
 
 pub data Threat { defender: PlayerId, chance: Chance }
 
@@ -32,32 +32,55 @@ pub fn Verdict.rating(self) -> Rating {
   }
 }
 
+pub spec fn Verdict.kick(self) -> Kick {
+  match self {
+    :safe(flight, _) | :risky(flight, _) => flight.kick
+    :unreachable(kick, _) => kick
+  }
+}
+
+// The threat is a defender's, and is their first chance to touch the ball.
 spec fn is_real(threat: Threat, play: Play, tracks: [Track], flight: Flight) -> Bool {
   opaque
   threat.defender < min(tracks.size, play.players.size)
     and play.players[threat.defender].side == :defense
-    and threat.chance.elapsed <= flight.duration
-    and can_touch(tracks[threat.defender], flight, play.settings.defending, threat.chance.elapsed)
+    and is_first_touch(threat.chance, tracks[threat.defender], flight, play.settings.defending)
+}
+
+spec fn is_harmless(id: Int, play: Play, tracks: [Track], flight: Flight) -> Bool {
+  opaque
+  0 <= id < min(tracks.size, play.players.size)
+    and (play.players[id].side == :attack
+      or never_touches(tracks[id], flight, play.settings.defending))
+}
+
+// `threats` has all the defenders who can touch the ball and nobody else, soonest first.
+spec fn are_the_threats(threats: [Threat], play: Play, tracks: [Track], flight: Flight) -> Bool {
+  (every threat in threats { is_real(threat, play, tracks, flight) })
+    and (every id in 0..play.players.size {
+      is_harmless(id, play, tracks, flight) or any threat in threats { threat.defender == id }
+    })
+    and every i in 1..threats.size { threats[i - 1].chance.elapsed <= threats[i].chance.elapsed }
+}
+
+// The verdict is the one that its kick deserves, if the players keep to these tracks.
+pub spec fn is_fair(verdict: Verdict, play: Play, tracks: [Track], receiver: PlayerId) -> Bool {
+  receiver < tracks.size and match verdict {
+    :safe(flight, _) => is_aimed(flight, tracks[receiver])
+      and every id in 0..play.players.size { is_harmless(id, play, tracks, flight) }
+    :risky(flight, threats) => is_aimed(flight, tracks[receiver])
+      and threats.size > 0
+      and are_the_threats(threats, play, tracks, flight)
+    :unreachable(kick, receiver_at) => falls_short(kick, tracks[receiver])
+      and receiver_at == place_at(tracks[receiver], kick.time + kick.rolling_time())
+  }
 }
 
 // `tracks` has a track for each player.
 pub fn judge(play: Play, tracks: [Track], kick: Kick, receiver: PlayerId) -> Verdict {
   require tracks.size == play.players.size and receiver < tracks.size
   claim result.flight() == kick.aim_at(tracks[receiver])
-
-  // A pass is never called safe if a defender could touch it.
-  claim if result is :safe(flight, _) {
-    every id in 0..tracks.size {
-      if play.players[id].side == :defense {
-        never_touches(tracks[id], flight, play.settings.defending)
-      }
-    }
-  }
-
-  // Nor is it called risky unless one could.
-  claim if result is :risky(flight, threats) {
-    threats.size > 0 and every threat in threats { is_real(threat, play, tracks, flight) }
-  }
+  claim result.kick() == kick and is_fair(result, play, tracks, receiver)
 
   flight = kick.aim_at(tracks[receiver])
     else return :unreachable(kick, tracks[receiver].position(kick.time + kick.rolling_time()))
@@ -65,10 +88,8 @@ pub fn judge(play: Play, tracks: [Track], kick: Kick, receiver: PlayerId) -> Ver
   var threats = List<Threat>(), misses = List<Threat>()
   for defender, player in play.players {
     invariant every threat in threats { is_real(threat, play, tracks, flight) }
-    invariant threats.size > 0 or every id in 0..defender {
-      if play.players[id].side == :defense {
-        never_touches(tracks[id], flight, play.settings.defending)
-      }
+    invariant every id in 0..defender {
+      is_harmless(id, play, tracks, flight) or any threat in threats { threat.defender == id }
     }
 
     if player.side == :attack { continue }
@@ -89,11 +110,24 @@ pub fn judge(play: Play, tracks: [Track], kick: Kick, receiver: PlayerId) -> Ver
 const hardest_advice = 25_000  // More than this is a shot, even from an adult.
 const advice_step = 500
 
+// The numbers are NOTES.md's, and not the constants above, so that a slip in those is caught.
+spec fn is_on_offer(speed: Int, kick: Kick) -> Bool {
+  kick.speed < speed <= 25_000 and speed % 500 == 0
+}
+
 // Returns the gentlest harder kick that would be safe, to the next half meter a second.
 pub fn safer_kick(play: Play, tracks: [Track], kick: Kick, receiver: PlayerId) -> KickSpeed? {
   require tracks.size == play.players.size and receiver < tracks.size
   claim if result is some(speed) {
-    speed > kick.speed and judge(play, tracks, Kick { ..kick, speed }, receiver) is :safe(_, _)
+    is_on_offer(speed, kick)
+      and judge(play, tracks, Kick { ..kick, speed }, receiver) is :safe(_, _)
+  }
+
+  // No gentler kick would do, and if there's no advice then none would.
+  claim every speed in 1000..(result else 50_001) {
+    if is_on_offer(speed, kick) {
+      judge(play, tracks, Kick { ..kick, speed }, receiver) is not :safe(_, _)
+    }
   }
 
   for speed in (kick.speed + 1).round_up(advice_step)..=hardest_advice by advice_step {
