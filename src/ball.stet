@@ -1,6 +1,6 @@
 // How a kicked ball rolls, and where it can meet a runner.
 import ./geometry { Point, Time, between, distance, is_within, is_within_longer, partway, second }
-import ./track { Track, place_at }
+import ./track { Track, agree_until, place_at }
 
 pub type KickSpeed = Int where 1000 <= it <= 50_000  // In millimeters a second.
 pub type Slowing = Int where 100 <= it <= 20_000     // The millimeters a second lost each second.
@@ -42,6 +42,10 @@ pub fn Kick.range(self) -> Int { @rolled(@rolling_time()) }
 pub data Flight { kick: Kick, to: Point, duration: Time } where 1 <= duration <= kick.rolling_time()
 
 pub fn Flight.arrival(self) -> Time { @kick.time + @duration }
+
+pub spec fn ends_by(flight: Flight, time: Int) -> Bool {
+  flight.kick.time + flight.duration <= time
+}
 
 pub fn Flight.length(self) -> Int { distance(@kick.from, @to) }
 
@@ -93,4 +97,27 @@ pub fn Kick.aim_at(self, receiver: Track) -> Flight? {
   }
 
   none
+}
+
+// Where the receiver goes after the ball arrives doesn't matter.
+pub proof fn aim_ignores_the_future(flight: Flight, a: Track, b: Track, time: Int) {
+  require agree_until(a, b, time), ends_by(flight, time)
+  claim is_aimed(flight, a) == is_aimed(flight, b)
+}
+
+pub proof fn harder_arrives_no_later(soft: Flight, hard: Flight, receiver: Track) {
+  require is_aimed(soft, receiver), is_aimed(hard, receiver)
+  require hard.kick == Kick { ..soft.kick, speed: hard.kick.speed },
+    soft.kick.speed <= hard.kick.speed
+  claim hard.duration <= soft.duration
+
+  prove soft.kick.rolling_time() <= hard.kick.rolling_time()
+
+  is_within_longer(
+    soft.kick.from,
+    soft.to,
+    soft.kick.rolled(soft.duration),
+    hard.kick.rolled(soft.duration),
+  )
+  prove can_meet(hard.kick, receiver, soft.duration)
 }

@@ -1,5 +1,5 @@
 // Who has the ball, and when.
-import ./ball { Flight }
+import ./ball { Flight, ends_by }
 import ./play { PlayerId }
 
 pub data Transfer { from: PlayerId, to: PlayerId, flight: Flight } where from != to
@@ -15,10 +15,6 @@ pub type Possession { pub readonly first: PlayerId, pub readonly transfers: List
       ends_by(@transfers[j].flight, @transfers[i].flight.kick.time)
     }
   }
-
-pub spec fn ends_by(flight: Flight, time: Int) -> Bool {
-  flight.kick.time + flight.duration <= time
-}
 
 pub fn Possession.new(first: PlayerId) -> Possession { Possession { first, transfers: [] } }
 

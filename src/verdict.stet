@@ -1,9 +1,14 @@
 // Judges one pass: whether it can get there, and who could cut it out.
-import ./ball { Flight, Kick, KickSpeed, falls_short, is_aimed }
+part proofs/verdict
+
+import ./ball {
+  Flight, Kick, KickSpeed, aim_ignores_the_future, ends_by, falls_short, harder_arrives_no_later,
+  is_aimed,
+}
 import ./geometry { Point }
 import ./play { Play, PlayerId }
-import ./threat { Chance, best_chance, is_first_touch, never_touches }
-import ./track { Track, place_at }
+import ./threat { Chance, best_chance, is_first_touch, never_touches, touches_ignore_the_future }
+import ./track { Track, agree_until, place_at }
 
 pub data Threat { defender: PlayerId, chance: Chance }
 
@@ -54,6 +59,13 @@ spec fn is_harmless(id: Int, play: Play, tracks: [Track], flight: Flight) -> Boo
       or never_touches(tracks[id], flight, play.settings.defending))
 }
 
+// The ball meets the receiver, and no defender can touch it on the way.
+spec fn is_clear(flight: Flight, play: Play, tracks: [Track], receiver: PlayerId) -> Bool {
+  receiver < tracks.size
+    and is_aimed(flight, tracks[receiver])
+    and every id in 0..play.players.size { is_harmless(id, play, tracks, flight) }
+}
+
 // `threats` has all the defenders who can touch the ball and nobody else, soonest first.
 spec fn are_the_threats(threats: [Threat], play: Play, tracks: [Track], flight: Flight) -> Bool {
   (every threat in threats { is_real(threat, play, tracks, flight) })
@@ -65,9 +77,9 @@ spec fn are_the_threats(threats: [Threat], play: Play, tracks: [Track], flight: 
 
 // The verdict is the one that its kick deserves, if the players keep to these tracks.
 pub spec fn is_fair(verdict: Verdict, play: Play, tracks: [Track], receiver: PlayerId) -> Bool {
+  opaque
   receiver < tracks.size and match verdict {
-    :safe(flight, _) => is_aimed(flight, tracks[receiver])
-      and every id in 0..play.players.size { is_harmless(id, play, tracks, flight) }
+    :safe(flight, _) => is_clear(flight, play, tracks, receiver)
     :risky(flight, threats) => is_aimed(flight, tracks[receiver])
       and threats.size > 0
       and are_the_threats(threats, play, tracks, flight)
@@ -115,24 +127,47 @@ spec fn is_on_offer(speed: Int, kick: Kick) -> Bool {
   kick.speed < speed <= 25_000 and speed % 500 == 0
 }
 
+spec fn is_safe_kick(kick: Kick, play: Play, tracks: [Track], receiver: PlayerId) -> Bool {
+  opaque
+  any flight: Flight {
+    flight.kick == kick and is_clear(flight, play, tracks, receiver)
+  }
+}
+
+// The advice is safe and no gentler kick would be, and if there's no advice then none would be.
+pub spec fn is_best_advice(
+  advice: KickSpeed?,
+  kick: Kick,
+  play: Play,
+  tracks: [Track],
+  receiver: PlayerId,
+) -> Bool {
+  opaque
+  (if advice is some(speed) {
+    is_on_offer(speed, kick) and is_safe_kick(Kick { ..kick, speed }, play, tracks, receiver)
+  })
+    and every speed in 1000..(advice else 50_001) {
+      if is_on_offer(speed, kick) {
+        not is_safe_kick(Kick { ..kick, speed }, play, tracks, receiver)
+      }
+    }
+}
+
 // Returns the gentlest harder kick that would be safe, to the next half meter a second.
 pub fn safer_kick(play: Play, tracks: [Track], kick: Kick, receiver: PlayerId) -> KickSpeed? {
   require tracks.size == play.players.size and receiver < tracks.size
-  claim if result is some(speed) {
-    is_on_offer(speed, kick)
-      and judge(play, tracks, Kick { ..kick, speed }, receiver) is :safe(_, _)
-  }
-
-  // No gentler kick would do, and if there's no advice then none would.
-  claim every speed in 1000..(result else 50_001) {
-    if is_on_offer(speed, kick) {
-      judge(play, tracks, Kick { ..kick, speed }, receiver) is not :safe(_, _)
-    }
-  }
+  claim is_best_advice(result, kick, play, tracks, receiver)
 
   for speed in (kick.speed + 1).round_up(advice_step)..=hardest_advice by advice_step {
-    if judge(play, tracks, Kick { ..kick, speed }, receiver) is :safe(_, _) { return speed }
+    verdict = judge(play, tracks, Kick { ..kick, speed }, receiver)
+    proof only_safe_kicks_are_called_safe(verdict, play, tracks, receiver)
+    if verdict is :safe(_, _) { return speed }
   }
 
   none
+}
+
+// The two sets of tracks only differ after `time`.
+pub spec fn all_agree_until(a: [Track], b: [Track], time: Int) -> Bool {
+  a.size == b.size and every id in 0..a.size { agree_until(a[id], b[id], time) }
 }
