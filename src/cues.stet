@@ -1,6 +1,6 @@
 // Works out what waits for what, and finds cues that wait on each other.
 import graph { Graph }
-import ./play { ActionId, Event, Play, PlayerId }
+import ./play { ActionId, Event, Play, PlayerId, end_of, start_of }
 
 pub data Agenda {
   // For each action, the events that have to happen before it starts.
@@ -16,7 +16,15 @@ pub data Wait { action: ActionId, event: Event }
 // circle aren't in it.
 pub data Deadlock { circles: List<List<Wait>> }
 
+pub spec fn are_the_waits(waits: [List<Event>], play: Play) -> Bool {
+  waits.size == play.actions.size and every id in 0..waits.size {
+    every event: Event { waits[id].has(event) == play.needs(start_of(id), event) }
+  }
+}
+
 pub fn agenda(play: Play) -> Agenda {
+  claim if succeeds { are_the_waits(result.waits, play) }
+
   waits = waits_of(play)
   var needs = List<List<Int>>()
   for action, events in waits {
@@ -41,13 +49,28 @@ pub fn agenda(play: Play) -> Agenda {
 
 // Besides its cues, a run waits for the player's last run, and a pass for the last pass.
 fn waits_of(play: Play) -> List<List<Event>> {
+  claim are_the_waits(result, play)
+
   var waits = List<List<Event>>()
   var last_runs = Map<PlayerId, ActionId>()
   var last_pass: ActionId? = none
   for id, action in play.actions {
+    invariant waits.size == id and every done in 0..id {
+      every event: Event { waits[done].has(event) == play.needs(start_of(done), event) }
+    }
+
+    invariant last_pass == play.actions[..id].find_last_where(each => each.deed is :pass(_))
+    invariant every player: PlayerId {
+      last_runs.get(player) == play.actions[..id].find_last_where(
+        each => each.deed is :run(_) and each.player == player
+      )
+    }
+
     previous = if action.deed is :run(_) { last_runs.get(action.player) } else { last_pass }
+    prove every earlier: ActionId { play.is_just_before(earlier, id) == (previous == earlier) }
     var events = Set.of(action.cues)
-    if previous is some(earlier) { _ = events.add(Event { action: earlier, phase: :end }) }
+    if previous is some(earlier) { _ = events.add(end_of(earlier)) }
+    prove every event: Event { events.keys().has(event) == play.needs(start_of(id), event) }
     waits.push(events.keys())
     if action.deed is :run(_) { last_runs[action.player] = id } else { last_pass = id }
   }

@@ -28,6 +28,10 @@ pub type Deed = run(Run) | pass(Pass)
 pub type Phase = start | end
 pub data Event { action: ActionId, phase: Phase }
 
+pub fn start_of(action: ActionId) -> Event { Event { action, phase: :start } }
+
+pub fn end_of(action: ActionId) -> Event { Event { action, phase: :end } }
+
 // An action starts `wait` after its cues, and the action before it, have all happened.
 pub data Action {
   line: Int,
@@ -63,5 +67,27 @@ pub fn Play.name_of(self, id: ActionId) -> Text {
     :run(_) if action.number == 1 => "{player}'s run"
     :run(_) => "{player}'s {ordinal(action.number)} run"
     :pass(pass) => "pass {action.number} ({player} to {@players[pass.receiver].name})"
+  }
+}
+
+// Passes take turns with each other, and so do one player's runs.
+pub spec fn take_turns(a: Action, b: Action) -> Bool {
+  if a.deed is :pass(_) { b.deed is :pass(_) } else { b.deed is :run(_) and a.player == b.player }
+}
+
+pub spec fn Play.is_just_before(self, earlier: Int, id: Int) -> Bool {
+  0 <= earlier < id < @actions.size
+    and take_turns(@actions[earlier], @actions[id])
+    and every other in earlier + 1..id { not take_turns(@actions[other], @actions[id]) }
+}
+
+// `event` has to wait for `needed`. An action's end waits for its start, and its start waits for
+// its cues and for the end of the action before it.
+pub spec fn Play.needs(self, event: Event, needed: Event) -> Bool {
+  opaque
+  event.action < @actions.size and match event.phase {
+    :start => @actions[event.action].cues.has(needed)
+      or (needed.phase == :end and @is_just_before(needed.action, event.action))
+    :end => needed == start_of(event.action)
   }
 }
