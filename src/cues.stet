@@ -1,4 +1,6 @@
 // Works out what waits for what, and finds cues that wait on each other.
+part proofs/cues
+
 import graph { Graph }
 import ./play { ActionId, Event, Play, PlayerId, end_of, start_of }
 
@@ -22,29 +24,110 @@ pub spec fn are_the_waits(waits: [List<Event>], play: Play) -> Bool {
   }
 }
 
+// `order` has each of the play's events once, after all those that it needs.
+pub spec fn is_schedule(order: [Event], play: Play) -> Bool {
+  order.all_distinct(event => event)
+    and (every event: Event { order.has(event) == (event.action < play.actions.size) })
+    and every at in 0..order.size {
+      every needed: Event {
+        if play.needs(order[at], needed) { order[..at].has(needed) }
+      }
+    }
+}
+
+// Whatever comes after a pass is received needs that, or something else that comes after it.
+pub spec fn receives_last(order: [Event], play: Play) -> Bool {
+  every later in 0..order.size {
+    every at in 0..later {
+      if play.is_reception(order[at]) {
+        any between in at..later { play.needs(order[later], order[between]) }
+      }
+    }
+  }
+}
+
 pub fn agenda(play: Play) -> Agenda {
   claim if succeeds { are_the_waits(result.waits, play) }
+  claim if succeeds {
+    is_schedule(result.order, play) and receives_last(result.order, play)
+  }
 
   waits = waits_of(play)
-  var needs = List<List<Int>>()
+  events = in_order(play, waits)
+  received = count_receptions(play, waits, events)
+
+  // The sort is stable, so it keeps each event after its needs.
+  var order = copy events
+  order.sort_by(event => received[node_of(event)])
+  proof sorting_keeps_needs_first(play, received, events, order)
+  proof sorting_puts_receptions_last(play, received, order)
+  Agenda { waits, order }
+}
+
+fn in_order(play: Play, waits: [List<Event>]) -> List<Event> {
+  proved require are_the_waits(waits, play)
+  claim if succeeds { is_schedule(result, play) }
+
+  edges = edges_of(waits)
+  network = Graph.from_edges(2 * waits.size, edges) else panic("every cue names an action")
+  nodes = network.reverse_toposort() catch _ { fail find_circles(network, waits) }
+  prove every at in 0..nodes.size {
+    every edge in edges {
+      if edge.0 == nodes[at] {
+        any sooner in 0..at { nodes[sooner] == edge.1 }
+      }
+    }
+  }
+
+  events = nodes.map(node => event_of(node))
+  proof nodes_in_order_are_a_schedule(play, waits, edges, nodes, events)
+  events
+}
+
+spec fn has_edges_for(edges: [(Int, Int)], waits: [List<Event>], count: Int) -> Bool {
+  count <= waits.size and every action in 0..count {
+    edges.has((2 * action + 1, 2 * action))
+      and every event in waits[action] { edges.has((2 * action, node_of(event))) }
+  }
+}
+
+// An edge leads from each event to each one that it needs.
+fn edges_of(waits: [List<Event>]) -> List<(Int, Int)> {
+  claim has_edges_for(result, waits, waits.size)
+
+  var edges = List<(Int, Int)>()
   for action, events in waits {
-    needs.push(events.map(event => node_of(event)))
-    needs.push([node_of(Event { action, phase: :start })])
+    invariant has_edges_for(edges, waits, action)
+
+    start = node_of(start_of(action))
+    edges.append(events.map(event => (Int(start), Int(node_of(event)))))
+    edges.push((node_of(end_of(action)), start))
   }
 
-  network = Graph.of_lists(needs)
-  var nodes = network.reverse_toposort() catch _ { fail find_circles(network, waits) }
+  edges
+}
 
-  // How many passes have to have been received for each event to happen, counting its own.
-  var received = List.filled(needs.size, 0)
-  for node in nodes {
-    event = event_of(node)
-    for needed in needs[node] { received[node] = max(received[node], received[needed]) }
-    if event.phase == :end and play.actions[event.action].deed is :pass(_) { received[node] += 1 }
+// How many passes have to have been received for each event to happen, counting its own.
+fn count_receptions(play: Play, waits: [List<Event>], order: [Event]) -> List<Int> {
+  proved require are_the_waits(waits, play) and is_schedule(order, play)
+  claim are_counts(result, play)
+
+  var received = List.filled(2 * waits.size, 0)
+  for at, event in order {
+    invariant received.size == 2 * waits.size
+    invariant every done in 0..at { is_counted(received, play, order[done]) }
+
+    spec before = received
+    count = match event.phase {
+      :start => waits[event.action].map(needed => received[node_of(needed)]).max() else 0
+      :end => received[node_of(start_of(event.action))] + Int(play.is_reception(event))
+    }
+
+    received[node_of(event)] = count
+    proof counting_goes_on(play, order, at, before, received)
   }
 
-  nodes.sort_by(node => received[node])  // It's stable, so it keeps each event after its needs.
-  Agenda { waits, order: nodes.map(node => event_of(node)) }
+  received
 }
 
 // Besides its cues, a run waits for the player's last run, and a pass for the last pass.

@@ -70,6 +70,10 @@ pub fn Play.name_of(self, id: ActionId) -> Text {
   }
 }
 
+pub fn Play.is_reception(self, event: Event) -> Bool {
+  event.phase == :end and @actions.get(event.action)?.deed is some(:pass(_))
+}
+
 // Passes take turns with each other, and so do one player's runs.
 pub spec fn take_turns(a: Action, b: Action) -> Bool {
   if a.deed is :pass(_) { b.deed is :pass(_) } else { b.deed is :run(_) and a.player == b.player }
