@@ -1,5 +1,5 @@
 // Works out what waits for what, and finds cues that wait on each other.
-part proofs/cues
+part circles, proofs/cues
 
 import graph { Graph }
 import ./play { ActionId, Event, Play, PlayerId, end_of, start_of }
@@ -52,6 +52,10 @@ pub fn agenda(play: Play) -> Agenda {
     is_schedule(result.order, play) and receives_last(result.order, play)
   }
 
+  // A play is refused just when it has cues that wait on each other, and those are named.
+  claim if succeeds { has_no_circle(play) }
+  claim if fails deadlock { names_the_circles(deadlock, play) }
+
   waits = waits_of(play)
   events = in_order(play, waits)
   received = count_receptions(play, waits, events)
@@ -61,16 +65,18 @@ pub fn agenda(play: Play) -> Agenda {
   order.sort_by(event => received[node_of(event)])
   proof sorting_keeps_needs_first(play, received, events, order)
   proof sorting_puts_receptions_last(play, received, order)
+  proof schedule_rules_out_circles(play, order)
   Agenda { waits, order }
 }
 
 fn in_order(play: Play, waits: [List<Event>]) -> List<Event> {
   proved require are_the_waits(waits, play)
   claim if succeeds { is_schedule(result, play) }
+  claim if fails deadlock { names_the_circles(deadlock, play) }
 
   edges = edges_of(waits)
   network = Graph.from_edges(2 * waits.size, edges) else panic("every cue names an action")
-  nodes = network.reverse_toposort() catch _ { fail find_circles(network, waits) }
+  nodes = network.reverse_toposort() catch _ { fail find_circles(play, network, waits) }
   prove every at in 0..nodes.size {
     every edge in edges {
       if edge.0 == nodes[at] {
@@ -165,21 +171,6 @@ fn node_of(event: Event) -> Size { 2 * event.action + Int(event.phase) }
 
 fn event_of(node: Size) -> Event {
   Event { action: node / 2, phase: if node % 2 == 0 { :start } else { :end } }
-}
-
-fn find_circles(network: Graph, waits: [List<Event>]) -> Deadlock {
-  groups = network.strongly_connected_components().labels
-  var circles = Map<u32, List<Wait>>()
-  for action, events in waits {
-    group = groups[node_of(Event { action, phase: :start })]
-    for event in events {
-      if groups[node_of(event)] == group {
-        circles.get_or_insert(group, []).push(Wait { action, event })
-      }
-    }
-  }
-
-  Deadlock { circles: circles.values() }
 }
 
 pub fn Deadlock.explain(self, play: Play) -> Text {

@@ -85,3 +85,21 @@ test "events follow their needs, and a pass ends after all that doesn't need it"
     }
   }
 }
+
+test "groups that are too wide, too narrow or out of order blame nobody" {
+  // The first two runs wait on each other, and so do the last two. The third links those circles.
+  play = notation.parse(
+    team + """
+      run Ana to 1,1 when Ben starts and Cal starts
+      run Ben to 1,1 when Ana starts
+      run Cal to 1,1 when Dev starts
+      run Dev to 1,1 when Ana passes
+      pass Ana to Ben when Dev starts
+      """
+  )
+  waits = all_waits(play, waits_of(play))
+  circles = circles_by(play, waits, [2, 2, 1, 0, 0]) else panic("these are the right groups")
+  expect circles.map(circle => circle.map(wait => wait.action)) == [[0, 1], [3, 4]]
+  wrong = each([0, 0, 0, 0, 0], [1, 1, 1, 0, 0], [1, 1, 0, 0, 0], [3, 2, 1, 0, 0], [0, 0, 1, 2, 2])
+  expect circles_by(play, waits, wrong) is none
+}

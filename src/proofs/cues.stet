@@ -158,3 +158,23 @@ proof fn sorting_puts_receptions_last(play: Play, received: [Int], order: [Event
     count_is_inherited(play, received, order[at], order[later])
   }
 }
+
+proof fn schedule_rules_out_circles(play: Play, order: [Event]) {
+  require is_schedule(order, play)
+  claim has_no_circle(play)
+
+  ranking = Ranking {
+    ranks: range_list(0, play.actions.size).map(id => order.find(start_of(id)) else 0),
+  }
+
+  prove every wait: Wait {
+    if is_real(wait, play) { ranking.of(wait.event.action) < ranking.of(wait.action) }
+  } by {
+    prove order.has(start_of(wait.action)) and order.has(wait.event)
+    prove order[ranking.of(wait.action)] == start_of(wait.action)
+    prove if wait.event.phase == :end { play.needs(wait.event, start_of(wait.event.action)) }
+    prove order[..ranking.of(wait.action)].has(start_of(wait.event.action))
+  }
+
+  prove ranking.respects(play)
+}
