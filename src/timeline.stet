@@ -1,8 +1,10 @@
 // Gives each run and pass its time.
+part promises, proofs/timeline
+
 import ./ball { Kick, KickSpeed }
-import ./cues
+import ./cues { are_the_waits, has_no_circle, is_schedule, names_the_circles, receives_last }
 import ./geometry { Time }
-import ./play { ActionId, Event, Pass, Play, Run }
+import ./play { ActionId, Event, Pass, Play, Run, end_of, start_of }
 import ./possession { Possession }
 import ./track { Track }
 import ./verdict { Verdict, judge, safer_kick }
@@ -17,14 +19,14 @@ pub data Timeline {
   times: Map<Event, Time>,  // It lacks the events that an unreachable pass prevents.
 }
 
-spec fn has_listed_speeds(tracks: [Track], play: Play) -> Bool {
-  tracks.size == play.players.size
-    and every id in 0..tracks.size { tracks[id].top_speed == play.players[id].speed }
-}
-
 pub fn resolve(play: Play) -> Timeline {
   // The limit that each track keeps to is its own player's.
   claim if succeeds { has_listed_speeds(result.tracks, play) }
+  claim if succeeds { keeps_to_cues(result.times, play) }
+
+  // A play is refused just when it has cues that wait on each other, and those are named.
+  claim if succeeds { has_no_circle(play) }
+  claim if fails deadlock { names_the_circles(deadlock, play) }
 
   agenda = cues.agenda(play)
   opening =
@@ -36,24 +38,31 @@ pub fn resolve(play: Play) -> Timeline {
     times: Map(),
   }
 
-  for event in agenda.order {
+  for at, event in agenda.order {
+    invariant has_listed_speeds(timeline.tracks, play)
+    invariant is_timed_up_to(timeline.times, play, agenda.order, at)
+
+    spec before = timeline
     action = play.actions[event.action]
-    if event.phase == :start {
-      ready = agenda.waits[event.action].map(awaited => timeline.time_of(awaited)).max() else 0
-      timeline.times[event] = ready + action.wait
-      continue
+    time = if event.phase == :start {
+      timeline.start_time(play, agenda.waits, event.action)
+    } else {
+      start = timeline.time_of(start_of(event.action))
+      match action.deed {
+        :run(run) => follow(edit timeline.tracks[action.player], run, start)
+        // Every event that's left depends on this pass, so none happens if it's unreachable.
+        :pass(pass) => timeline.try_pass(play, event.action, pass, start) else {
+          proof the_rest_are_held_up(timeline.times, play, agenda.order, at)
+          return timeline
+        }
+      }
     }
 
-    start = timeline.time_of(Event { ..event, phase: :start })
-    end = match action.deed {
-      :run(run) => follow(edit timeline.tracks[action.player], run, start)
-      // Every event that's left depends on this pass, so none happens if it's unreachable.
-      :pass(pass) => timeline.try_pass(play, event.action, pass, start) else break
-    }
-
-    timeline.times[event] = end
+    timeline.times[event] = time
+    proof timing_goes_on(before.times, timeline.times, play, agenda.order, at)
   }
 
+  proof the_rest_are_held_up(timeline.times, play, agenda.order, agenda.order.size)
   timeline
 }
 
@@ -66,8 +75,17 @@ fn Timeline.time_of(self, event: Event) -> Time {
   @times.get(event) else panic("the agenda puts each event after those that it waits for")
 }
 
+fn Timeline.start_time(self, play: Play, waits: [List<Event>], id: ActionId) -> Time {
+  proved require are_the_waits(waits, play)
+  claim is_on_cue(result, id, @times, play)
+
+  ready = waits[id].map(awaited => @time_of(awaited)).max() else 0
+  ready + play.actions[id].wait
+}
+
 // Returns when the run ends.
 fn follow(edit track: Track, run: Run, start: Time) -> Time {
+  claim result >= start
   claim track.top_speed == old track.top_speed
 
   track.stand_until(start)
@@ -77,6 +95,8 @@ fn follow(edit track: Track, run: Run, start: Time) -> Time {
 
 // Returns when the pass is received, or none if it's unreachable and the passer keeps the ball.
 fn Timeline.try_pass(edit self, play: Play, action: ActionId, pass: Pass, time: Time) -> Time? {
+  claim if result is some(arrival) { arrival > time }
+
   from = @tracks[@ball.holder()].position(time)
   kick = Kick { from, time, speed: pass.kick, slowing: play.settings.slowing }
   verdict = judge(play, @tracks, kick, pass.receiver)
