@@ -31,3 +31,63 @@ spec fn keeps_to_cues(times: Map<Event, Time>, play: Play) -> Bool {
     }
   }
 }
+
+// The pass is kicked as it's written, from where its passer is just then. Its verdict, which says
+// where it's received, and its advice are right for these tracks.
+spec fn is_right(attempt: Attempt, tracks: [Track], play: Play) -> Bool {
+  opaque
+  action = play.actions.get(attempt.action) else return false
+  kick = attempt.verdict.kick()
+  action.deed == :pass(attempt.pass)
+    and kick.speed == attempt.pass.kick
+    and kick.slowing == play.settings.slowing
+    and action.player < tracks.size
+    and kick.from == place_at(tracks[action.player], kick.time)
+    and is_fair(attempt.verdict, play, tracks, attempt.pass.receiver)
+    and if attempt.verdict is :safe(_, _) {
+      attempt.advice is none
+    } else {
+      is_best_advice(attempt.advice, kick, play, tracks, attempt.pass.receiver)
+    }
+}
+
+// The pass starts when it's kicked, and ends when it's received or else never.
+spec fn has_its_times(attempt: Attempt, times: Map<Event, Time>) -> Bool {
+  times.get(start_of(attempt.action)) == attempt.verdict.kick().time
+    and match attempt.verdict.flight() {
+      some(flight) =>
+        times.get(end_of(attempt.action)) is some(end) and end == flight.kick.time + flight.duration
+      none => not times.has(end_of(attempt.action))
+    }
+}
+
+// Every pass that starts is reported, with its times.
+spec fn reports_every_pass(timeline: Timeline, play: Play) -> Bool {
+  opaque
+  (every attempt in timeline.attempts { has_its_times(attempt, timeline.times) })
+    and every id, action in play.actions {
+      if action.deed is :pass(_) and timeline.times.has(start_of(id)) {
+        any attempt in timeline.attempts { attempt.action == id }
+      }
+    }
+}
+
+spec fn is_played_as(attempt: Attempt, transfer: Transfer, play: Play) -> Bool {
+  play.actions.get(attempt.action)?.player == transfer.from
+    and attempt.pass.receiver == transfer.to
+    and attempt.verdict.flight() == transfer.flight
+}
+
+// The ball starts with the first passer, and makes just the passes that are reported, in order,
+// apart from a last one that's unreachable.
+spec fn ball_makes_the_passes(timeline: Timeline, play: Play) -> Bool {
+  opaque
+  (attempts, transfers) = (timeline.attempts, timeline.ball.transfers)
+  is_cut_short = attempts.last()?.verdict is some(:unreachable(_, _))
+  play.actions.first_where(action => action.deed is :pass(_))?.player == timeline.ball.first
+    and attempts.size == transfers.size + Int(is_cut_short)
+    and (every at, transfer in transfers { is_played_as(attempts[at], transfer, play) })
+    and if is_cut_short {
+      play.actions.get(attempts[transfers.size].action)?.player == timeline.ball.holder()
+    }
+}

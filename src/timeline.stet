@@ -1,13 +1,16 @@
 // Gives each run and pass its time.
 part promises, proofs/timeline
 
-import ./ball { Kick, KickSpeed }
+import ./ball { Kick, KickSpeed, ends_by }
 import ./cues { are_the_waits, has_no_circle, is_schedule, names_the_circles, receives_last }
 import ./geometry { Time }
 import ./play { ActionId, Event, Pass, Play, Run, end_of, start_of }
-import ./possession { Possession }
-import ./track { Track }
-import ./verdict { Verdict, judge, safer_kick }
+import ./possession { Possession, Transfer }
+import ./track { Track, agree_until, place_at }
+import ./verdict {
+  Verdict, advice_stays_best, all_agree_until, is_best_advice, is_fair, judge, safer_kick,
+  verdict_stays_fair,
+}
 
 // `advice` is a kick that would make a flagged pass safe.
 pub data Attempt { action: ActionId, pass: Pass, verdict: Verdict, advice: KickSpeed? }
@@ -23,6 +26,13 @@ pub fn resolve(play: Play) -> Timeline {
   // The limit that each track keeps to is its own player's.
   claim if succeeds { has_listed_speeds(result.tracks, play) }
   claim if succeeds { keeps_to_cues(result.times, play) }
+  claim if succeeds {
+    reports_every_pass(result, play) and ball_makes_the_passes(result, play)
+  }
+
+  claim if succeeds {
+    every attempt in result.attempts { is_right(attempt, result.tracks, play) }
+  }
 
   // A play is refused just when it has cues that wait on each other, and those are named.
   claim if succeeds { has_no_circle(play) }
@@ -41,6 +51,7 @@ pub fn resolve(play: Play) -> Timeline {
   for at, event in agenda.order {
     invariant has_listed_speeds(timeline.tracks, play)
     invariant is_timed_up_to(timeline.times, play, agenda.order, at)
+    invariant has_played_passes(timeline, play)
 
     spec before = timeline
     action = play.actions[event.action]
@@ -53,6 +64,7 @@ pub fn resolve(play: Play) -> Timeline {
         // Every event that's left depends on this pass, so none happens if it's unreachable.
         :pass(pass) => timeline.try_pass(play, event.action, pass, start) else {
           proof the_rest_are_held_up(timeline.times, play, agenda.order, at)
+          proof pass_is_the_last(before, timeline, play, agenda.order, at)
           return timeline
         }
       }
@@ -60,9 +72,11 @@ pub fn resolve(play: Play) -> Timeline {
 
     timeline.times[event] = time
     proof timing_goes_on(before.times, timeline.times, play, agenda.order, at)
+    proof passes_go_on(before, timeline, play, agenda.order, at)
   }
 
   proof the_rest_are_held_up(timeline.times, play, agenda.order, agenda.order.size)
+  proof all_passes_are_played(timeline, play, agenda.order)
   timeline
 }
 
@@ -86,18 +100,31 @@ fn Timeline.start_time(self, play: Play, waits: [List<Event>], id: ActionId) -> 
 // Returns when the run ends.
 fn follow(edit track: Track, run: Run, start: Time) -> Time {
   claim result >= start
-  claim track.top_speed == old track.top_speed
+  claim agree_until(old track, track, start)
 
   track.stand_until(start)
-  for stop in run.stops { track.run_to(stop, run.speed) }
+  for stop in run.stops {
+    invariant agree_until(old track, track, start) and track.end().time >= start
+
+    track.run_to(stop, run.speed)
+  }
+
   track.end().time
 }
 
 // Returns when the pass is received, or none if it's unreachable and the passer keeps the ball.
 fn Timeline.try_pass(edit self, play: Play, action: ActionId, pass: Pass, time: Time) -> Time? {
+  proved require action < play.actions.size and play.actions[action].deed == :pass(pass)
+  claim identical(@tracks, old @tracks) and identical(@times, old @times)
+  claim adds_attempt(old self, self, play, action, time, result)
   claim if result is some(arrival) { arrival > time }
 
-  from = @tracks[@ball.holder()].position(time)
+  passer = play.actions[action].player
+  if passer != @ball.holder() {
+    panic("the notation refuses a pass by someone without the ball")
+  }
+
+  from = @tracks[passer].position(time)
   kick = Kick { from, time, speed: pass.kick, slowing: play.settings.slowing }
   verdict = judge(play, @tracks, kick, pass.receiver)
   advice = if verdict is :safe(_, _) {
