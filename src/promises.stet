@@ -32,6 +32,69 @@ spec fn keeps_to_cues(times: Map<Event, Time>, play: Play) -> Bool {
   }
 }
 
+// How long it takes to run from `from` to each of the stops in turn.
+spec fn run_time(from: Point, stops: [Point], speed: RunSpeed) -> Int {
+  claim result >= 0
+
+  last = stops.last() else return 0
+  others = stops[..stops.size - 1]
+  run_time(from, others, speed) + leg_time(others.last() else from, last, speed)
+}
+
+// Where such a runner is after `elapsed`. Each leg is straight and steady.
+spec fn place_on_run(from: Point, stops: [Point], speed: RunSpeed, elapsed: Int) -> Point {
+  last = stops.last() else return from
+  others = stops[..stops.size - 1]
+  (turn, end) = (run_time(from, others, speed), run_time(from, stops, speed))
+  if elapsed <= turn { return place_on_run(from, others, speed, elapsed) }
+  if elapsed >= end {
+    last
+  } else {
+    partway(others.last() else from, last, elapsed - turn, end - turn)
+  }
+}
+
+// The player sets off at `start` from wherever they are, and makes the run with no pause.
+spec fn is_run(track: Track, run: Run, start: Time, end: Time) -> Bool {
+  from = place_at(track, start)
+  end == start + run_time(from, run.stops, run.speed) and every moment in start..end + 1 {
+    place_at(track, moment) == place_on_run(from, run.stops, run.speed, moment - start)
+  }
+}
+
+// Every run that starts also ends, and is on its player's track between those times.
+spec fn makes_every_run(timeline: Timeline, play: Play) -> Bool {
+  opaque
+  every id, action in play.actions {
+    if action.deed is :run(run) and timeline.times.get(start_of(id)) is some(start) {
+      timeline.times.get(end_of(id)) is some(end)
+        and timeline.tracks.get(action.player) is some(track)
+        and is_run(track, run, start, end)
+    }
+  }
+}
+
+spec fn is_running(player: PlayerId, moment: Time, times: Map<Event, Time>, play: Play) -> Bool {
+  any id, action in play.actions {
+    action.player == player
+      and action.deed is :run(_)
+      and times.get(start_of(id)) is some(start)
+      and times.get(end_of(id)) is some(end)
+      and start <= moment < end
+  }
+}
+
+// Players start where they're listed, and stand still between their runs.
+spec fn only_moves_on_runs(timeline: Timeline, play: Play) -> Bool {
+  opaque
+  every player, track in timeline.tracks {
+    play.players.get(player)?.start == place_at(track, 0) and every moment: Time {
+      place_at(track, moment + 1) == place_at(track, moment)
+        or is_running(player, moment, timeline.times, play)
+    }
+  }
+}
+
 // The pass is kicked as it's written, from where its passer is just then. Its verdict, which says
 // where it's received, and its advice are right for these tracks.
 spec fn is_right(attempt: Attempt, tracks: [Track], play: Play) -> Bool {

@@ -3,10 +3,10 @@ part promises, proofs/timeline
 
 import ./ball { Kick, KickSpeed, ends_by }
 import ./cues { are_the_waits, has_no_circle, is_schedule, names_the_circles, receives_last }
-import ./geometry { Time }
-import ./play { ActionId, Event, Pass, Play, Run, end_of, start_of }
+import ./geometry { Point, Time, partway }
+import ./play { ActionId, Event, Pass, Play, PlayerId, Run, end_of, start_of }
 import ./possession { Possession, Transfer }
-import ./track { Track, agree_until, place_at }
+import ./track { RunSpeed, Track, agree_until, leg_time, place_at, rests_at_the_end, rests_from }
 import ./verdict {
   Verdict, advice_stays_best, all_agree_until, is_best_advice, is_fair, judge, safer_kick,
   verdict_stays_fair,
@@ -26,6 +26,10 @@ pub fn resolve(play: Play) -> Timeline {
   // The limit that each track keeps to is its own player's.
   claim if succeeds { has_listed_speeds(result.tracks, play) }
   claim if succeeds { keeps_to_cues(result.times, play) }
+  claim if succeeds {
+    makes_every_run(result, play) and only_moves_on_runs(result, play)
+  }
+
   claim if succeeds {
     reports_every_pass(result, play) and ball_makes_the_passes(result, play)
   }
@@ -48,10 +52,11 @@ pub fn resolve(play: Play) -> Timeline {
     times: Map(),
   }
 
+  proof nobody_has_moved(timeline, play)
   for at, event in agenda.order {
     invariant has_listed_speeds(timeline.tracks, play)
     invariant is_timed_up_to(timeline.times, play, agenda.order, at)
-    invariant has_played_passes(timeline, play)
+    invariant has_played_passes(timeline, play) and has_played_runs(timeline, play)
 
     spec before = timeline
     action = play.actions[event.action]
@@ -65,6 +70,7 @@ pub fn resolve(play: Play) -> Timeline {
         :pass(pass) => timeline.try_pass(play, event.action, pass, start) else {
           proof the_rest_are_held_up(timeline.times, play, agenda.order, at)
           proof pass_is_the_last(before, timeline, play, agenda.order, at)
+          proof all_runs_are_played(timeline, play, agenda.order, at)
           return timeline
         }
       }
@@ -73,10 +79,12 @@ pub fn resolve(play: Play) -> Timeline {
     timeline.times[event] = time
     proof timing_goes_on(before.times, timeline.times, play, agenda.order, at)
     proof passes_go_on(before, timeline, play, agenda.order, at)
+    proof runs_go_on(before, timeline, play, event)
   }
 
   proof the_rest_are_held_up(timeline.times, play, agenda.order, agenda.order.size)
   proof all_passes_are_played(timeline, play, agenda.order)
+  proof all_runs_are_played(timeline, play, agenda.order, agenda.order.size)
   timeline
 }
 
@@ -101,12 +109,23 @@ fn Timeline.start_time(self, play: Play, waits: [List<Event>], id: ActionId) -> 
 fn follow(edit track: Track, run: Run, start: Time) -> Time {
   claim result >= start
   claim agree_until(old track, track, start)
+  claim (old track).end().time <= start and track.end().time == result
+  claim is_run(track, run, start, result)
 
+  spec from = track.end().point
   track.stand_until(start)
-  for stop in run.stops {
-    invariant agree_until(old track, track, start) and track.end().time >= start
+  proof rests_at_the_end(old track)
+  for done, stop in run.stops {
+    invariant agree_until(old track, track, start)
+    invariant track.end().time == start + run_time(from, run.stops[..done], run.speed)
+    invariant track.end().point == (run.stops[..done].last() else from)
+    invariant every moment in start..track.end().time + 1 {
+      place_at(track, moment) == place_on_run(from, run.stops[..done], run.speed, moment - start)
+    }
 
     track.run_to(stop, run.speed)
+    proof rests_at_the_end(track)
+    prove run.stops[..done + 1][..done] == run.stops[..done]
   }
 
   track.end().time

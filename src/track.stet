@@ -80,6 +80,11 @@ pub fn Track.run_to(edit self, point: Point, speed: RunSpeed) {
   claim agree_until(old self, self, (old self).end().time)
   claim @end().point == point
   claim @end().time == (old self).end().time + leg_time((old self).end().point, point, speed)
+  claim every moment in (old self).end().time..@end().time {
+    from = (old self).end()
+    place_at(self, moment)
+      == partway(from.point, point, moment - from.time, @end().time - from.time)
+  }
 
   last = @end()
   if point == last.point { return }

@@ -204,3 +204,90 @@ proof fn pass_is_the_last(before: Timeline, after: Timeline, play: Play, order: 
 
   what_starts_ends(before.times, play, order, at)
 }
+
+spec fn has_played_run(id: ActionId, timeline: Timeline, play: Play) -> Bool {
+  opaque
+  action = play.actions.get(id) else return false
+  if action.deed is :run(run) and timeline.times.get(end_of(id)) is some(end) {
+    timeline.times.get(start_of(id)) is some(start)
+      and timeline.tracks.get(action.player) is some(track)
+      and is_run(track, run, start, end)
+      and end <= track.end().time
+  } else {
+    true
+  }
+}
+
+// Every run that has ended is on its track, and nothing else is.
+spec fn has_played_runs(timeline: Timeline, play: Play) -> Bool {
+  only_moves_on_runs(timeline, play)
+    and every id in 0..play.actions.size { has_played_run(id, timeline, play) }
+}
+
+proof fn nobody_has_moved(timeline: Timeline, play: Play) {
+  require timeline.times.is_empty(), timeline.tracks.size == play.players.size
+  require every player, track in timeline.tracks {
+    track.end().time == 0 and track.end().point == play.players[player].start
+  }
+
+  claim has_played_runs(timeline, play)
+
+  prove every player, track in timeline.tracks {
+    rests_from(track, 0, play.players[player].start)
+  } by {
+    rests_at_the_end(track)
+  }
+}
+
+spec fn adds_run(before: Timeline, after: Timeline, play: Play, id: ActionId) -> Bool {
+  action = play.actions.get(id) else return false
+  action.deed is :run(run)
+    and before.times.get(start_of(id)) is some(start)
+    and after.times.get(end_of(id)) is some(end)
+    and before.tracks.get(action.player) is some(was)
+    and after.tracks.get(action.player) is some(track)
+    and after.tracks == before.tracks.with_item_at(action.player, track)
+    and agree_until(was, track, start)
+    and was.end().time <= start
+    and is_run(track, run, start, end)
+    and track.end().time == end
+}
+
+proof fn runs_go_on(before: Timeline, after: Timeline, play: Play, event: Event) {
+  require has_played_runs(before, play), adds_event(before.times, after.times, event)
+  require if event.phase == :end and not play.is_reception(event) {
+    adds_run(before, after, play, event.action)
+  } else {
+    after.tracks == before.tracks
+  }
+
+  claim has_played_runs(after, play)
+
+  prove every id in 0..play.actions.size { has_played_run(id, after, play) } by {
+    prove has_played_run(id, before, play)
+  }
+
+  prove every player, track in after.tracks {
+    every moment: Time {
+      place_at(track, moment + 1) == place_at(track, moment)
+        or is_running(player, moment, after.times, play)
+    }
+  } by {
+    rests_at_the_end(track)
+    rests_at_the_end(before.tracks[player])
+    prove if is_running(player, moment, before.times, play) {
+      is_running(player, moment, after.times, play)
+    }
+  }
+}
+
+proof fn all_runs_are_played(timeline: Timeline, play: Play, order: [Event], at: Int) {
+  require is_schedule(order, play),
+    receives_last(order, play),
+    is_timed_up_to(timeline.times, play, order, at)
+  require at == order.size or play.is_reception(order[at])
+  require has_played_runs(timeline, play)
+  claim makes_every_run(timeline, play)
+
+  what_starts_ends(timeline.times, play, order, at)
+}
