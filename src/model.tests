@@ -133,6 +133,8 @@ fn expect_pass(play: Play, timeline: Timeline, runners: [Runner], attempt: Attem
       elapsed = F64(threat.chance.elapsed)
       drift = (ball.speed + F64(player.speed)) / 2.0
       expect shortfall(play, id, runners[id], ball, target, elapsed, drift) < rounding
+      reacted = ball.time + min(elapsed, F64(play.settings.defending.reaction))
+      expect place(threat.chance.from).gap(runners[id].at(reacted)) < rounding
       expect place(threat.chance.at).gap(ball.at(target, elapsed)) < rounding
     }
   }

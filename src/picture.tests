@@ -1,6 +1,9 @@
-import ./fixtures { team }
+import ./browser { attribute, numbers, shown_at }
+import ./fixtures { seeded_sketch, team }
+import ./geometry { Point }
 import ./notation
 import ./timeline { resolve }
+import ./verdict { Rating }
 
 fn drawn(lines: Str) -> Text {
   play = notation.parse("{team}kick 10\n{lines}")
@@ -75,4 +78,68 @@ test "the picture says what the report says" {
   expect svg.contains(">pass 1 (Ana to Ben): UNREACHABLE<")
   expect svg.contains("11.0 m short of Ben. Ana keeps the ball.")
   expect svg.contains(">Not played: pass 2 (Ben to Cal).<")
+}
+
+// How many centimeters a place in the picture is from a point. The pitch is 22 pixels to the meter.
+fn gap(pixels: (F64, F64), point: Point) -> F64 {
+  (pixels.0 / 0.22 - F64(point.x) / 1e4).hypot(pixels.1 / 0.22 - F64(point.y) / 1e4)
+}
+
+fn only_line(svg: Str, with_text: Str) -> Text {
+  [line] = svg.lines().filter(line => line.contains(with_text)) else panic("it's drawn once")
+  line
+}
+
+test "the finished picture has each named player and the ball in place at every event" {
+  play = seeded_sketch(each(0..40)).play()
+  timeline = resolve(play)
+  svg = draw(play, timeline)
+  ball = only_line(svg, "class='ball' r='7'/><path")
+  for id, player in play.players {
+    piece = only_line(svg, "y='-17'>{player.name}<")
+    expect piece.contains("class='body {player.side.name}'")
+    expect attribute(piece, "dur") == attribute(ball, "dur")
+    for _, time in timeline.times {
+      expect gap(shown_at(piece, time), timeline.tracks[id].position(time)) < 0.1
+    }
+  }
+
+  // The ball is at the passer's feet for a kick, and at the receiver's when it's received.
+  for attempt in timeline.attempts {
+    (some(kicked), received) = timeline.span(attempt.action) else panic("an attempt has a start")
+    passer = timeline.tracks[play.actions[attempt.action].player]
+    expect gap(shown_at(ball, kicked), passer.position(kicked)) < 0.1
+    if received is some(time) {
+      expect gap(shown_at(ball, time), timeline.tracks[attempt.pass.receiver].position(time)) < 0.1
+    }
+  }
+}
+
+test "the finished picture marks each pass by its verdict, with a cross for each threat" {
+  play = seeded_sketch(each(0..40)).play()
+  timeline = resolve(play)
+  svg = draw(play, timeline)
+  drawn_passes =
+    svg.lines().filter(line => Rating.all.any(each => line.starts_with("<g class='{each.name}'>")))
+  expect drawn_passes.size == timeline.attempts.size
+  for at, attempt in timeline.attempts {
+    marks = drawn_passes[at]
+    (rating, label, crosses) = match attempt.verdict {
+      :safe(_, _) => ("safe", "", 0)
+      :risky(_, threats) => ("risky", " !", threats.size)
+      :unreachable(_, _) => ("unreachable", " ?", 0)
+    }
+
+    expect marks.starts_with("<g class='{rating}'>") and marks.contains(">{at + 1}{label}<")
+    expect marks.contains("class='glow'") == (rating != "safe")
+    expect marks.count("class='cross'") == crosses
+    if attempt.verdict.flight() is some(flight) {
+      // A pass that goes nowhere has no arrow.
+      expect marks.contains("class='pass'") == (flight.kick.from != flight.to)
+      if flight.kick.from == flight.to { continue }
+      ends = numbers(attribute(marks, "points").replace(" ", ","), ',')
+      expect gap((ends[0], ends[1]), flight.kick.from) < 0.1
+      expect gap((ends[2], ends[3]), flight.to) < 0.1
+    }
+  }
 }
