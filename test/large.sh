@@ -22,3 +22,19 @@ awk 'BEGIN {
 "$PROGRAM" large.play -o large.svg 2> report
 [ "$(grep -cE '^pass .*: (safe|RISKY)$' report)" = 2000 ]
 [ "$(tail -n 1 large.svg)" = '</svg>' ]
+
+# One circle of 20,000 runs and 5,000 small ones are all named, and a run that's stuck isn't.
+awk 'BEGIN {
+  for (i = 0; i < 25000; i++) {
+    printf "player P%d at 1,1 speed 5\n", i
+    printf "run P%d to 2,2 when P%d starts\n", i, i < 20000 ? (i + 1) % 20000 : i
+  }
+  print "player Stuck at 1,1 speed 5\nrun Stuck to 2,2 when P0 arrives\npass P0 to P1"
+}' > circles.play
+
+code=0
+"$PROGRAM" circles.play 2> report || code=$?
+[ "$code" = 1 ]
+[ "$(grep -c 'these cues wait on each other' report)" = 5001 ]
+[ "$(grep -c '^  line .* waits for ' report)" = 25000 ]
+[ "$(grep -c Stuck report)" = 0 ]
