@@ -28,9 +28,17 @@ pub type Deed = run(Run) | pass(Pass)
 pub type Phase = start | end
 pub data Event { action: ActionId, phase: Phase }
 
-pub fn start_of(action: ActionId) -> Event { Event { action, phase: :start } }
+pub fn start_of(action: ActionId) -> Event {
+  claim result.action == action and result.phase == :start
 
-pub fn end_of(action: ActionId) -> Event { Event { action, phase: :end } }
+  Event { action, phase: :start }
+}
+
+pub fn end_of(action: ActionId) -> Event {
+  claim result.action == action and result.phase == :end
+
+  Event { action, phase: :end }
+}
 
 // An action starts `wait` after its cues, and the action before it, have all happened.
 pub data Action {

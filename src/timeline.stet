@@ -25,15 +25,19 @@ pub data Timeline {
 pub fn resolve(play: Play) -> Timeline {
   // The limit that each track keeps to is its own player's.
   claim if succeeds { has_listed_speeds(result.tracks, play) }
+
+  // Nobody goes before their cue, or later than it asks.
   claim if succeeds { keeps_to_cues(result.times, play) }
   claim if succeeds {
     makes_every_run(result, play) and only_moves_on_runs(result, play)
   }
 
+  // The passes that are reported are the play's, and are those that the ball makes.
   claim if succeeds {
     reports_every_pass(result, play) and ball_makes_the_passes(result, play)
   }
 
+  // Each leaves from its passer, and is aimed and judged as the finished tracks say it should be.
   claim if succeeds {
     every attempt in result.attempts { is_right(attempt, result.tracks, play) }
   }
@@ -90,7 +94,7 @@ pub fn resolve(play: Play) -> Timeline {
 
 // When the action starts and ends, if it does.
 pub fn Timeline.span(self, action: ActionId) -> (Time?, Time?) {
-  (@times.get(Event { action, phase: :start }), @times.get(Event { action, phase: :end }))
+  (@times.get(start_of(action)), @times.get(end_of(action)))
 }
 
 fn Timeline.time_of(self, event: Event) -> Time {

@@ -62,7 +62,11 @@ pub fn Track.new(start: Point, top_speed: RunSpeed) -> Track {
   Track { top_speed, waypoints: [Waypoint { time: 0, point: start }] }
 }
 
-pub fn Track.end(self) -> Waypoint { @waypoints[@waypoints.size - 1] }
+pub fn Track.end(self) -> Waypoint {
+  claim @waypoints.last() == result
+
+  @waypoints[@waypoints.size - 1]
+}
 
 pub fn Track.stand_until(edit self, time: Time) {
   require time >= @end().time

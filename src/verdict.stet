@@ -21,6 +21,9 @@ pub type Verdict =
   | unreachable(kick: Kick, receiver_at: Point)
 
 pub fn Verdict.flight(self) -> Flight? {
+  claim (result is none) == (self is :unreachable(_, _))
+  claim if self is :safe(flight, _) | :risky(flight, _) { result == flight }
+
   match self {
     :safe(flight, _) | :risky(flight, _) => flight
     :unreachable(_, _) => none
@@ -30,6 +33,9 @@ pub fn Verdict.flight(self) -> Flight? {
 pub type Rating = safe | risky | unreachable
 
 pub fn Verdict.rating(self) -> Rating {
+  claim (result == :safe) == (self is :safe(_, _))
+  claim (result == :unreachable) == (self is :unreachable(_, _))
+
   match self {
     :safe(_, _) => :safe
     :risky(_, _) => :risky

@@ -1,6 +1,24 @@
 // Why the agenda's order is right.
 part of cues
 
+proof fn need_is_an_edge(
+  play: Play,
+  waits: [List<Event>],
+  edges: [(Int, Int)],
+  event: Event,
+  needed: Event,
+) {
+  require are_the_waits(waits, play),
+    has_edges_for(edges, waits, waits.size),
+    play.needs(event, needed)
+  claim edges.has((node_of(event), node_of(needed)))
+
+  // Without these, the search is slow to find the right row of `waits`.
+  prove event.action < waits.size
+
+  if event.phase == :start { prove waits[event.action].has(needed) }
+}
+
 proof fn nodes_in_order_are_a_schedule(
   play: Play,
   waits: [List<Event>],
@@ -37,6 +55,8 @@ proof fn nodes_in_order_are_a_schedule(
     every needed: Event {
       if play.needs(events[at], needed) { edges.has((node_of(events[at]), node_of(needed))) }
     }
+  } by {
+    need_is_an_edge(play, waits, edges, events[at], needed)
   }
 }
 
