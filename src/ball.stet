@@ -111,13 +111,10 @@ pub proof fn harder_arrives_no_later(soft: Flight, hard: Flight, receiver: Track
     soft.kick.speed <= hard.kick.speed
   claim hard.duration <= soft.duration
 
-  prove soft.kick.rolling_time() <= hard.kick.rolling_time()
-
   is_within_longer(
     soft.kick.from,
     soft.to,
     soft.kick.rolled(soft.duration),
     hard.kick.rolled(soft.duration),
   )
-  prove can_meet(hard.kick, receiver, soft.duration)
 }

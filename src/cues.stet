@@ -77,13 +77,6 @@ fn in_order(play: Play, waits: [List<Event>]) -> List<Event> {
   edges = edges_of(waits)
   network = Graph.from_edges(2 * waits.size, edges) else panic("every cue names an action")
   nodes = network.reverse_toposort() catch _ { fail find_circles(play, network, waits) }
-  prove every at in 0..nodes.size {
-    every edge in edges {
-      if edge.0 == nodes[at] {
-        any sooner in 0..at { nodes[sooner] == edge.1 }
-      }
-    }
-  }
 
   events = nodes.map(node => event_of(node))
   proof nodes_in_order_are_a_schedule(play, waits, edges, nodes, events)
@@ -103,8 +96,6 @@ fn edges_of(waits: [List<Event>]) -> List<(Int, Int)> {
 
   var edges = List<(Int, Int)>()
   for action, events in waits {
-    invariant has_edges_for(edges, waits, action)
-
     start = node_of(start_of(action))
     edges.append(events.map(event => (Int(start), Int(node_of(event)))))
     edges.push((node_of(end_of(action)), start))
@@ -120,7 +111,6 @@ fn count_receptions(play: Play, waits: [List<Event>], order: [Event]) -> List<In
 
   var received = List.filled(2 * waits.size, 0)
   for at, event in order {
-    invariant received.size == 2 * waits.size
     invariant every done in 0..at { is_counted(received, play, order[done]) }
 
     spec before = received

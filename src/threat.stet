@@ -1,8 +1,6 @@
 // Whether a defender could get to a pass first.
 import ./ball { Flight, ends_by }
-import ./geometry {
-  Distance, Point, Time, distance, is_within, is_within_longer, meter, second, squared_distance,
-}
+import ./geometry { Distance, Point, Time, distance, is_within, meter, second, squared_distance }
 import ./track { Track, agree_until, place_at }
 
 pub type Reaction = Int where 0 <= it <= 5 * second
@@ -31,9 +29,6 @@ fn miss_by(defender: Point, ball: Point, cover: Int, drift: Distance) -> Int {
   claim (result <= 0) == is_in_reach(defender, ball, cover, drift)
 
   gap = distance(defender, ball)
-  prove if gap <= cover { is_within(defender, ball, cover) } by {
-    is_within_longer(defender, ball, gap, cover)
-  }
 
   if gap <= cover { return gap - cover }
   if squared_distance(defender, ball) <= cover * cover + drift * drift { 0 } else { gap - cover }
@@ -99,6 +94,7 @@ pub fn best_chance(defender: Track, flight: Flight, defending: Defending) -> Cha
   var best = chance_at(defender, flight, defending, 0)
   if best.intercepts() { return best }
   for elapsed in 1..flight.duration + 1 {
+    // So a chance that's found here is the first.
     invariant every sooner in 0..elapsed { not can_touch(defender, flight, defending, sooner) }
 
     chance = chance_at(defender, flight, defending, elapsed)
@@ -124,12 +120,6 @@ pub proof fn a_body_in_the_way_counts(
   claim if is_within(from, ball, defender.top_speed * sprint) {
     not never_touches(defender, flight, defending)
   } by {
-    is_within_longer(
-      from,
-      ball,
-      defender.top_speed * sprint,
-      defending.reach + defender.top_speed * sprint,
-    )
     prove can_touch(defender, flight, defending, elapsed)
   }
 }

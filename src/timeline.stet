@@ -58,8 +58,9 @@ pub fn resolve(play: Play) -> Timeline {
 
   proof nobody_has_moved(timeline, play)
   for at, event in agenda.order {
-    invariant has_listed_speeds(timeline.tracks, play)
     invariant is_timed_up_to(timeline.times, play, agenda.order, at)
+
+    // What has been played stays right, since a run that's added later starts after it's over.
     invariant has_played_passes(timeline, play) and has_played_runs(timeline, play)
 
     spec before = timeline
@@ -86,9 +87,6 @@ pub fn resolve(play: Play) -> Timeline {
     proof runs_go_on(before, timeline, play, event)
   }
 
-  proof the_rest_are_held_up(timeline.times, play, agenda.order, agenda.order.size)
-  proof all_passes_are_played(timeline, play, agenda.order)
-  proof all_runs_are_played(timeline, play, agenda.order, agenda.order.size)
   timeline
 }
 
@@ -120,7 +118,6 @@ fn follow(edit track: Track, run: Run, start: Time) -> Time {
   track.stand_until(start)
   proof rests_at_the_end(old track)
   for done, stop in run.stops {
-    invariant agree_until(old track, track, start)
     invariant track.end().time == start + run_time(from, run.stops[..done], run.speed)
     invariant track.end().point == (run.stops[..done].last() else from)
     invariant every moment in start..track.end().time + 1 {

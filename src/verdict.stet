@@ -105,7 +105,6 @@ pub fn judge(play: Play, tracks: [Track], kick: Kick, receiver: PlayerId) -> Ver
 
   var threats = List<Threat>(), misses = List<Threat>()
   for defender, player in play.players {
-    invariant every threat in threats { is_real(threat, play, tracks, flight) }
     invariant every id in 0..defender {
       is_harmless(id, play, tracks, flight) or any threat in threats { threat.defender == id }
     }

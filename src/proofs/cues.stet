@@ -110,8 +110,6 @@ proof fn sorting_keeps_needs_first(play: Play, received: [Int], events: [Event],
 
   claim is_schedule(order, play)
 
-  permutation_distinct(order, events, event => event)
-  prove every event: Event { order.has(event) == events.has(event) }
   prove every i in 0..order.size {
     every j in i..order.size { not play.needs(order[i], order[j]) }
   }
@@ -126,7 +124,6 @@ proof fn later_pass_counts_more(play: Play, received: [Int], earlier: ActionId, 
 
   previous = play.actions[..later].find_last_where(action => action.deed is :pass(_)) else earlier
   prove play.needs(start_of(later), end_of(previous)) and play.needs(end_of(later), start_of(later))
-  prove is_counted(received, play, start_of(later)) and is_counted(received, play, end_of(later))
   if earlier < previous { later_pass_counts_more(play, received, earlier, previous) }
 }
 
@@ -138,8 +135,6 @@ proof fn count_is_inherited(play: Play, received: [Int], reception: Event, event
   claim any needed: Event {
     play.needs(event, needed) and count_of(received, needed) >= count_of(received, reception)
   }
-
-  prove is_counted(received, play, event) and is_counted(received, play, reception)
 
   if play.is_reception(event) {
     later_pass_counts_more(
@@ -189,12 +184,5 @@ proof fn schedule_rules_out_circles(play: Play, order: [Event]) {
 
   prove every wait: Wait {
     if is_real(wait, play) { ranking.of(wait.event.action) < ranking.of(wait.action) }
-  } by {
-    prove order.has(start_of(wait.action)) and order.has(wait.event)
-    prove order[ranking.of(wait.action)] == start_of(wait.action)
-    prove if wait.event.phase == :end { play.needs(wait.event, start_of(wait.event.action)) }
-    prove order[..ranking.of(wait.action)].has(start_of(wait.event.action))
   }
-
-  prove ranking.respects(play)
 }

@@ -40,9 +40,6 @@ proof fn the_rest_are_held_up(times: Map<Event, Time>, play: Play, order: [Event
     is_timed_up_to(times, play, order, at)
   require at == order.size or play.is_reception(order[at])
   claim keeps_to_cues(times, play)
-
-  prove every later in at..order.size { not times.has(order[later]) }
-  prove every id in 0..play.actions.size { order.has(start_of(id)) and order.has(end_of(id)) }
 }
 
 // Whatever comes after a reception happens no sooner than it.
@@ -60,7 +57,6 @@ proof fn nothing_precedes_a_reception(
   claim times[order[at]] <= times[order[later]]
 
   if at < later {
-    prove is_well_timed(order[later], times, play)
     prove every between in at..later { times[order[at]] <= times[order[between]] } by {
       nothing_precedes_a_reception(times, play, order, count, at, between)
     }
@@ -161,7 +157,6 @@ proof fn passes_go_on(before: Timeline, after: Timeline, play: Play, order: [Eve
 
   if event.phase == :end and not play.is_reception(event) {
     prove every attempt in before.attempts { is_right(attempt, after.tracks, play) } by {
-      prove play.is_reception(end_of(attempt.action))
       run_starts_after_reception(before.times, play, order, at, attempt.action)
       attempt_stays_right(attempt, before.tracks, after.tracks, play, start)
     }
@@ -176,19 +171,7 @@ proof fn what_starts_ends(times: Map<Event, Time>, play: Play, order: [Event], a
   require at == order.size or play.is_reception(order[at])
   claim every id in 0..play.actions.size {
     if times.has(start_of(id)) { times.has(end_of(id)) or order.get(at) == end_of(id) }
-  } by {
-    prove order.has(end_of(id))
   }
-}
-
-proof fn all_passes_are_played(timeline: Timeline, play: Play, order: [Event]) {
-  require is_schedule(order, play),
-    receives_last(order, play),
-    is_timed_up_to(timeline.times, play, order, order.size)
-  require has_played_passes(timeline, play)
-  claim reports_every_pass(timeline, play)
-
-  what_starts_ends(timeline.times, play, order, order.size)
 }
 
 proof fn pass_is_the_last(before: Timeline, after: Timeline, play: Play, order: [Event], at: Int) {
@@ -231,12 +214,6 @@ proof fn nobody_has_moved(timeline: Timeline, play: Play) {
   }
 
   claim has_played_runs(timeline, play)
-
-  prove every player, track in timeline.tracks {
-    rests_from(track, 0, play.players[player].start)
-  } by {
-    rests_at_the_end(track)
-  }
 }
 
 spec fn adds_run(before: Timeline, after: Timeline, play: Play, id: ActionId) -> Bool {
@@ -263,9 +240,7 @@ proof fn runs_go_on(before: Timeline, after: Timeline, play: Play, event: Event)
 
   claim has_played_runs(after, play)
 
-  prove every id in 0..play.actions.size { has_played_run(id, after, play) } by {
-    prove has_played_run(id, before, play)
-  }
+  prove every id in 0..play.actions.size { has_played_run(id, after, play) }
 
   prove every player, track in after.tracks {
     every moment: Time {
@@ -273,8 +248,6 @@ proof fn runs_go_on(before: Timeline, after: Timeline, play: Play, event: Event)
         or is_running(player, moment, after.times, play)
     }
   } by {
-    rests_at_the_end(track)
-    rests_at_the_end(before.tracks[player])
     prove if is_running(player, moment, before.times, play) {
       is_running(player, moment, after.times, play)
     }
@@ -288,6 +261,4 @@ proof fn all_runs_are_played(timeline: Timeline, play: Play, order: [Event], at:
   require at == order.size or play.is_reception(order[at])
   require has_played_runs(timeline, play)
   claim makes_every_run(timeline, play)
-
-  what_starts_ends(timeline.times, play, order, at)
 }

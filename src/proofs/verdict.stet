@@ -91,7 +91,6 @@ proof fn harder_kick_stays_safe(
     if hard.kick == kick and is_clear(hard, play, a, receiver) { is_clear(hard, play, b, receiver) }
   } by {
     harder_arrives_no_later(soft, hard, a[receiver])
-    aim_ignores_the_future(hard, a[receiver], b[receiver], time)
     defenders_ignore_the_future(hard, play, a, b, time)
   }
 }
@@ -110,7 +109,6 @@ pub proof fn advice_stays_best(
   require is_best_advice(advice, flight.kick, play, a, receiver)
   claim is_best_advice(advice, flight.kick, play, b, receiver)
 
-  aim_ignores_the_future(flight, a[receiver], b[receiver], time)
   prove every speed in flight.kick.speed..50_001 {
     is_safe_kick(Kick { ..flight.kick, speed }, play, a, receiver)
       == is_safe_kick(Kick { ..flight.kick, speed }, play, b, receiver)
