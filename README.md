@@ -71,21 +71,44 @@ reach of the ball no later than the receiver does. Otherwise it's **safe**.
 
 ## What's proved, and what's tested
 
-Proved, for every play:
-- No leg of a player's run is faster than their listed speed, and nobody jumps from place to place.
-- At every moment the ball is with exactly one player or traveling between two, and only the player
-  who has it passes it.
-- A pass is aimed at where its receiver will be, at the first millisecond when the ball can be
-  there. It's flagged as unreachable exactly when there's no such millisecond.
-- A pass is called safe only if no defender can touch it at any millisecond of its flight, and risky
-  only if each defender that's named can. A kick that's suggested is safe in the same sense.
+The proofs start from a play that has been read, and end at its finished timeline: each player's
+track, the ball's passes, the verdicts and the times. They're in whole milliseconds and micrometers.
+The claims are at the top of `resolve` in src/timeline.stet, and src/promises.stet has their terms.
 
-The first two rest on checks at run time, as each run and pass is added: that it's within the
-player's speed, and that it doesn't start before the last one has ended. The last two are about the
-kick and the runs that are known when the pass is aimed. They take as given where a player is along
-a leg, and how far the ball has rolled and when it stops, which are only tested.
+**Proved,** whenever a timeline is worked out:
+- Each run and pass starts when the last of its cues and the action before it have happened, plus
+  its wait. It's only left out if one of those never happens. No cues wait on each other.
+- Players start where they're listed, and stand still between runs. A run goes straight and
+  steadily to each stop at its speed, with each leg's time rounded up to a millisecond. No leg is
+  faster than the player's listed speed.
+- At every moment the ball is with exactly one player or traveling between two. It makes just the
+  passes in the timeline, apart from a last one that's unreachable, and every pass that starts is
+  there.
+- A pass leaves from where its passer is, at the speed that the play gives. It rolls straight and
+  slows steadily, and arrives where its receiver is, at the first millisecond when it can. It's
+  flagged as unreachable exactly when there's no such millisecond.
+- A pass is called safe exactly when it arrives and no defender can touch it at any millisecond of
+  its flight. A risky one names every defender who can and nobody else, each at their first chance,
+  soonest first.
+- The kick that's suggested for a flagged pass is safe in the same sense, and is the gentlest harder
+  one that is, in steps of 0.5 m/s up to 25. If none is suggested, none of those is safe.
 
-Only tested, on examples and on generated plays: that cues give the right times, that cues which
-wait on each other are named and no others are, that each pass leaves from its passer and no later
-run would change its verdict, and that the animation shows the players and the ball where they are.
-Reading a play, the report's words and the rest of the picture are tested on examples.
+The last three hold for the finished tracks, with all the runs in them. A suggested kick is judged
+against those same tracks, and not against the play that you'd get by taking it.
+
+**Checked on every run.** If one of these checks failed, the program would stop and draw nothing.
+That they never fail for a play that can be read is only tested.
+- When a play is refused for its cues, every wait that's part of a circle is named, and no other.
+  The search for circles isn't proved, but its answer goes through a check that is.
+- A run is within its player's speed, and doesn't start before their last one has ended.
+- A pass is made by whoever has the ball, to somebody else, and not before the last has arrived.
+
+**Only tested,** on examples and on generated plays, which have any slowing, reaction and reach:
+- That the text of a play is read as it's meant. The messages for mistakes are tested on examples.
+- That the ball can't slip past a defender between two milliseconds, that no defender is named
+  twice, where a defender's sprint starts, and who comes nearest to a safe pass and by how much.
+  src/model.tests works whole plays out again in floats, with none of the program's geometry.
+- That the SVG shows each player and the ball where they are, and marks each pass by its verdict.
+
+The report's words, the words that name a circle, and the rest of the picture are tested on
+examples alone.
