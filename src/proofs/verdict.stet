@@ -9,6 +9,17 @@ proof fn only_safe_kicks_are_called_safe(
 ) {
   require is_fair(verdict, play, tracks, receiver)
   claim (verdict is :safe(_, _)) == is_safe_kick(verdict.kick(), play, tracks, receiver)
+
+  // A kick has at most one flight that's aimed at the receiver, and it's the verdict's.
+  prove every flight: Flight {
+    if flight.kick == verdict.kick() and is_aimed(flight, tracks[receiver]) {
+      verdict.flight() == flight
+    }
+  }
+
+  // So the kick is safe just when that flight is clear.
+  prove (verdict is :safe(_, _))
+    == (verdict.flight() is some(flight) and is_clear(flight, play, tracks, receiver))
 }
 
 proof fn defenders_ignore_the_future(
