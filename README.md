@@ -89,15 +89,15 @@ The claims are at the top of `resolve` in src/timeline.stet, and src/promises.st
   flagged as unreachable exactly when there's no such millisecond.
 - A pass is called safe exactly when it arrives and no defender can touch it at any millisecond of
   its flight. A risky one names every defender who can and nobody else, each at their first chance,
-  soonest first.
+  soonest first. Reach is stretched by the hair that NOTES.md describes.
 - The kick that's suggested for a flagged pass is safe in the same sense, and is the gentlest harder
   one that is, in steps of 0.5 m/s up to 25. If none is suggested, none of those is safe.
 
 The last three hold for the finished tracks, with all the runs in them. A suggested kick is judged
 against those same tracks, and not against the play that you'd get by taking it.
 
-**Checked on every run.** If one of these checks failed, the program would stop and draw nothing.
-That they never fail for a play that can be read is only tested.
+**Checked at run time,** on every call. If one of these checks failed, the program would stop and
+draw nothing. That it never stops like that for a play that can be read is only tested.
 - When a play is refused for its cues, every wait that's part of a circle is named, and no other.
   The search for circles isn't proved, but its answer goes through a check that is.
 - A run is within its player's speed, and doesn't start before their last one has ended.
