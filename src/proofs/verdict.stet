@@ -17,9 +17,17 @@ proof fn only_safe_kicks_are_called_safe(
     }
   }
 
-  // So the kick is safe just when that flight is clear.
-  prove (verdict is :safe(_, _))
-    == (verdict.flight() is some(flight) and is_clear(flight, play, tracks, receiver))
+  // If that's risky, its first threat shows that it isn't clear.
+  if verdict is :risky(flight, threats) {
+    prove is_real(threats[0], play, tracks, flight)
+    prove not is_harmless(threats[0].defender, play, tracks, flight)
+  }
+
+  // If it's safe, it's the flight that `is_safe_kick` asks for.
+  if verdict is :safe(flight, _) {
+    prove is_clear(flight, play, tracks, receiver)
+    prove is_safe_kick(flight.kick, play, tracks, receiver)
+  }
 }
 
 proof fn defenders_ignore_the_future(
