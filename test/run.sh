@@ -27,6 +27,9 @@ mv out printed.svg
 expect_exit 0 "$PROGRAM" - -o saved.svg < in
 cmp printed.svg saved.svg
 
+ln -s loop loop
+expect_exit 3 "$PROGRAM" in -o loop
+
 printf 'pass Ben to Ana when Ana receives\n' >> in
 expect_exit 1 "$PROGRAM" in
 expect_text err 'these cues wait on each other'
