@@ -27,8 +27,18 @@ mv out printed.svg
 expect_exit 0 "$PROGRAM" - -o saved.svg < in
 cmp printed.svg saved.svg
 
+# The exit code says which file is at fault, whatever is wrong with it and however the play comes.
 ln -s loop loop
-expect_exit 3 "$PROGRAM" in -o loop
+mkdir folder
+for bad in nowhere/file in/file folder loop "$(printf '%0300d' 0)"; do
+  for source in in -; do
+    expect_exit 3 "$PROGRAM" "$source" -o "$bad" < in
+    expect_text err "the SVG wasn't written"
+  done
+
+  expect_exit 2 "$PROGRAM" "$bad" -o saved.svg
+  cmp printed.svg saved.svg
+done
 
 printf 'pass Ben to Ana when Ana receives\n' >> in
 expect_exit 1 "$PROGRAM" in
