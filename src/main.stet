@@ -32,35 +32,34 @@ fn read_play(source: cli.FileOrDash) -> Text {
   bytes.into_text() else fail Failure { problem: :bad_play, message: "the play isn't UTF-8 text" }
 }
 
+fn not_written(error: io.Error) -> Failure {
+  Failure { problem: :not_written, message: "the SVG wasn't written: {error}" }
+}
+
+// The play has been read by now, so an error here is the output's.
 fn check_output(options: Options) {
   source = options.play.path() else return
   out = options.out else return
-  is_same = io.is_same_file(source, out.path()) catch e {
-    fail Failure { problem: :bad_file, message: "{e}" }
-  }
-
+  is_same = io.is_same_file(source, out.path()) catch e { fail not_written(e) }
   if is_same {
     fail Failure { problem: :bad_file, message: "the SVG would overwrite the play" }
   }
 }
 
 fn run(options: Options) {
-  check_output(options)
   text = read_play(options.play)
   play = notation.parse(text) catch mistake {
     place = if mistake.line is some(line) { "line {line}: " } else { "" }
     fail Failure { problem: :bad_play, message: "{place}{mistake.message}" }
   }
 
+  check_output(options)
   resolved = timeline.resolve(play) catch deadlock {
     fail Failure { problem: :bad_play, message: deadlock.explain(play) }
   }
 
   svg = picture.draw(play, resolved)
-  io.save_or_print(options.out?.path(), add => add(svg)) catch e {
-    fail Failure { problem: :not_written, message: "the SVG wasn't written: {e}" }
-  }
-
+  io.save_or_print(options.out?.path(), add => add(svg)) catch e { fail not_written(e) }
   io.print_error(report.summary(play, resolved))
 }
 
