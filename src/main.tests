@@ -39,6 +39,14 @@ test "the play isn't overwritten, and a bad play leaves the last picture alone" 
   })
 }
 
+test "a play that comes on standard input isn't overwritten either" with scenarios {
+  with_tool(() => {
+    expect run_command("- -o in", input: simple)
+      == CommandResult { exit_code: 2, stderr: "passes: the SVG would overwrite the play\n" }
+    expect scenarios.read_file("in") == simple
+  })
+}
+
 test "a picture that can't be saved exits with 3" with scenarios {
   with_tool(() => { expect run_command("in -o nowhere/out.svg").exit_code == 3 })
 }
