@@ -40,6 +40,25 @@ for bad in nowhere/file in/file folder loop "$(printf '%0300d' 0)"; do
   cmp printed.svg saved.svg
 done
 
+# The play is never lost, however it comes and whatever name the output gives it.
+cp in kept
+ln -s in soft
+ln in hard
+for name in in ./in folder/../in soft hard; do
+  for command in '"$0" in' '"$0" soft' '< in "$0" -' '<> in "$0" -' 'cat in | "$0" -' \
+    'cat in | "$0" /dev/stdin'; do
+    expect_exit 2 sh -c "$command -o $name" "$PROGRAM"
+    expect_text err 'the SVG would overwrite the play'
+    cmp kept "$name"
+  done
+done
+
+# Any other file is replaced, even one of the play's size, and a pipe is written to.
+tr A Z < in > other
+expect_exit 0 "$PROGRAM" in -o other
+cmp printed.svg other
+"$PROGRAM" in -o /dev/stdout 2> err | cmp printed.svg -
+
 printf 'pass Ben to Ana when Ana receives\n' >> in
 expect_exit 1 "$PROGRAM" in
 expect_text err 'these cues wait on each other'
