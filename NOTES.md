@@ -33,5 +33,5 @@
   point off the pitch, a name or a setting given twice, and a cue for something that never happens.
 - Cues that wait on each other write no picture either. Every such circle is reported, with lines.
 - Settings and players can be on any line. A title takes the rest of its line, even a `#`.
-- `-o` refuses to name the play's own file.
+- `-o` refuses a file that holds the play, even an exact copy, however the play came in.
 - The animation loops in real time, and holds still for 0.8 s before the play and 1.5 s after it.

@@ -36,12 +36,16 @@ fn not_written(error: io.Error) -> Failure {
   Failure { problem: :not_written, message: "the SVG wasn't written: {error}" }
 }
 
-// The play has been read by now, so an error here is the output's.
-fn check_output(options: Options) {
-  source = options.play.path() else return
-  out = options.out else return
-  is_same = io.is_same_file(source, out.path()) catch e { fail not_written(e) }
-  if is_same {
+// It goes by what the file holds, since a play that comes through a pipe has no name to compare.
+// Only a regular file is read, as reading a pipe or a terminal would wait.
+fn holds_play(file: Path, text: Str) -> Bool {
+  stat = io.stat(file) else return false
+  stat.kind == :file and stat.size == text.size and io.read(file) == text.bytes
+}
+
+fn check_output(out: cli.File, text: Str) {
+  is_play = holds_play(out.path(), text) catch e { fail not_written(e) }
+  if is_play {
     fail Failure { problem: :bad_file, message: "the SVG would overwrite the play" }
   }
 }
@@ -53,7 +57,7 @@ fn run(options: Options) {
     fail Failure { problem: :bad_play, message: "{place}{mistake.message}" }
   }
 
-  check_output(options)
+  if options.out is some(out) { check_output(out, text) }
   resolved = timeline.resolve(play) catch deadlock {
     fail Failure { problem: :bad_play, message: deadlock.explain(play) }
   }
