@@ -117,3 +117,8 @@ test "a generated play reads back as it was meant" (sketch: Sketch) {
   play = sketch.intended()
   expect parse(written(play)) == play
 }
+
+test "a title can begin with a # or a comma" {
+  expect parse(squad + "pass Ana to Ben\ntitle # 9 drops deep").settings.title == "# 9 drops deep"
+  expect parse(squad + "pass Ana to Ben\ntitle,wide").settings.title == ",wide"
+}
