@@ -122,3 +122,17 @@ test "a title can begin with a # or a comma" {
   expect parse(squad + "pass Ana to Ben\ntitle # 9 drops deep").settings.title == "# 9 drops deep"
   expect parse(squad + "pass Ana to Ben\ntitle,wide").settings.title == ",wide"
 }
+
+// Each of these means something on other lines.
+const title_pieces: List<Text> = ["#", ",", " ", "\t", "\u{a0}", "title", "wait", "9", "é"]
+
+test "a title is the rest of its line, whatever that holds" (picks: List<u8>, is_joined: Bool) {
+  typed = picks.map(pick => title_pieces[Int(pick) % title_pieces.size]).join("")
+  line = if is_joined and typed.starts_with(",") { "title{typed}" } else { "title {typed}" }
+  title = unicode.trim(typed)
+  if title.is_empty() {
+    expect complaint(line) == "4: expected a title, but the line ends"
+  } else {
+    expect parse("{squad}{line}\npass Ana to Ben").settings.title == title
+  }
+}
