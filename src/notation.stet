@@ -57,8 +57,8 @@ fn Draft.read_setting(edit self, edit line: Line, keyword: Str) {
   line.keyword(keyword)
   match setting {
     :title => {
-      if line.peek() is none { fail line.expected("a title") }
       @settings.title = line.free_text()
+      if @settings.title.is_empty() { fail line.expected("a title") }
     }
     :pitch => {
       @settings.length = line.length(:side)

@@ -65,7 +65,7 @@ pub fn Line.word(edit self, what: Str) -> Text { @words.pop_front() else fail @e
 // Takes all that follows the line's first word, as it was typed.
 pub fn Line.free_text(edit self) -> Text {
   @words.clear()
-  (_, rest) = unicode.split_prefix_where(@text, c => not c.is_space())
+  (_, rest) = unicode.split_prefix_where(@text, c => not (c.is_space() or c == ','))
   unicode.trim(rest)
 }
 
