@@ -33,6 +33,44 @@ fn marks_for(svg: Str, rating: Str) -> Text {
   svg.lines().first_where(line => line.starts_with("<g class='{rating}'>")) else panic("it's drawn")
 }
 
+// The rating of each pass's arrow, from the bottom of the picture's layers to the top.
+fn arrows_painted(svg: Str) -> List<Rating> {
+  svg.lines()
+    .filter(line => line.contains("<polyline class='pass'"))
+    .filter_map(line => Rating.from_name(attribute(line, "class")))
+}
+
+// Something that's been put on the pitch, by its center and size in pixels.
+data Patch { label: Text, x: F64, y: F64, width: F64, height: F64 }
+
+fn Patch.overlaps(self, other: Patch) -> Bool {
+  2.0 * (@x - other.x).abs() < @width + other.width
+    and 2.0 * (@y - other.y).abs() < @height + other.height
+}
+
+// Each place where a shape that begins with `opening` is put, and the SVG from there on.
+fn placings(svg: Str, opening: Str) -> List<(List<F64>, Text)> {
+  svg.split_text("<g transform='translate(").filter_map(piece => {
+    (center, rest) = piece.cut_text(")'>")
+    shape = try rest
+    if shape.starts_with(opening) and not center.contains("<") {
+      (numbers(center, ','), Text(shape))
+    } else {
+      none
+    }
+  })
+}
+
+fn badges(svg: Str) -> List<Patch> {
+  placings(svg, "<rect class='solid'").map(((center, shape)) => Patch {
+    label: shape.cut_text("</text>").0.cut_last('>').1 else panic("it has a label"),
+    x: center[0],
+    y: center[1],
+    width: attribute(shape, "width").to_float() else panic("it's a number"),
+    height: attribute(shape, "height").to_float() else panic("it's a number"),
+  })
+}
+
 test "only a risky pass is highlighted, with a cross where it can be cut out" {
   svg = drawn("defender Eli at 9,13.5 speed 4\npass Ana to Ben\npass Ben to Cal")
   risky = marks_for(svg, "risky")
@@ -41,6 +79,19 @@ test "only a risky pass is highlighted, with a cross where it can be cut out" {
   safe = marks_for(svg, "safe")
   expect safe.contains("class='pass' points='352,220 352,22'") and safe.contains(">2<")
   expect not safe.contains("glow") and not safe.contains("cross")
+}
+
+test "a safe pass along the same line doesn't hide a risky one" {
+  svg = drawn("""
+    defender Eli at 9,13.5 speed 4
+    pass Ana to Ben
+    run Eli to 9,25 when Ben receives 1st
+    pass Ben to Ana when Eli arrives
+    pass Ana to Ben
+    """)
+  [risky] = badges(svg).filter(badge => badge.label == "1 !") else panic("it's drawn once")
+  expect badges(svg).filter(badge => badge.overlaps(risky)) == [risky]
+  expect arrows_painted(svg) == [:safe, :safe, :risky]
 }
 
 test "an unreachable pass is drawn as far as it would roll, and what it prevents isn't drawn" {
