@@ -1,7 +1,8 @@
 import ./browser { attribute, numbers, shown_at }
-import ./fixtures { seeded_sketch, team }
+import ./fixtures { Sketch, seeded_sketch, team }
 import ./geometry { Point }
 import ./notation
+import ./play { ordinal }
 import ./timeline { resolve }
 import ./verdict { Rating }
 
@@ -193,4 +194,68 @@ test "the finished picture marks each pass by its verdict, with a cross for each
       expect gap((ends[2], ends[3]), flight.to) < 0.1
     }
   }
+}
+
+// Ana, Ben and Cal stand and pass around, so their passes share three lines. Before each, Eli goes
+// somewhere new, which makes some of them risky.
+fn drill(steps: [(Bool, u8, u8)]) -> Play {
+  names = ["Ana", "Ben", "Cal"]
+  var text = "{team}defender Eli at 0,0 speed 6\n", holder = 0
+  for at, (is_back, x, y) in steps {
+    receiver = (holder + if is_back { 2 } else { 1 }) % 3
+    text.add("run Eli to {x % 31},{y % 21} wait 3\n")
+    text.add("pass {names[holder]} to {names[receiver]} when Eli arrives {ordinal(at + 1)}\n")
+    holder = receiver
+  }
+
+  notation.parse(text) catch e { panic("{e.message}") }
+}
+
+fn expect_nothing_hidden(svg: Str) {
+  expect arrows_painted(svg).map(rating => rating != :safe).is_sorted()
+
+  // No line is drawn across a number.
+  expect not (svg.cut_text("<rect class='solid'").1 else "").contains("<polyline")
+
+  crosses = placings(svg, "<path class='cross'").map(((center, _)) => Patch {
+    label: "",
+    x: center[0],
+    y: center[1],
+    width: 12.0,
+    height: 12.0,
+  })
+
+  shown = badges(svg)
+  for badge in shown {
+    expect (shown + crosses).count(other => other.overlaps(badge)) == 1
+  }
+}
+
+test "no pass in a drill hides another's flag or number" (
+  first: (Bool, u8, u8),
+  rest: List<(Bool, u8, u8)>,
+) {
+  play = drill([first] + rest.first_items(7))
+  timeline = resolve(play)
+  svg = draw(play, timeline)
+  expect_nothing_hidden(svg)
+  expect badges(svg).size == timeline.attempts.size
+}
+
+test "no pass in a generated play hides another's flag or number" (sketch: Sketch) {
+  play = sketch.play()
+  timeline = resolve(play) catch _ { return }  // cues.tests checks which plays are refused.
+  expect_nothing_hidden(draw(play, timeline))
+}
+
+test "a risky pass keeps its number on a line that's too crowded for them all" {
+  risky = each(0, 31, 59)
+  play = drill(List.filled_by(60, at => {
+    (at % 2 == 1, u8(if at == risky { 8 } else { 30 }), u8(if at == risky { 11 } else { 20 }))
+  }))
+
+  svg = draw(play, resolve(play))
+  expect_nothing_hidden(svg)
+  expect badges(svg).map(badge => badge.label).filter(label => label.ends_with("!"))
+    == ["{risky + 1} !"]
 }
