@@ -34,4 +34,7 @@
 - Cues that wait on each other write no picture either. Every such circle is reported, with lines.
 - Settings and players can be on any line. A title takes the rest of its line, even a `#`.
 - `-o` refuses a file that holds the play, even an exact copy, however the play came in.
+- Flagged passes are drawn over safe ones. A pass's number moves along its line, or beside it, to
+  keep clear of crosses and other numbers. Flagged passes choose first, and a number that finds no
+  room is left off the pitch. The chart and the captions always have it.
 - The animation loops in real time, and holds still for 0.8 s before the play and 1.5 s after it.

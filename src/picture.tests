@@ -1,6 +1,6 @@
 import ./browser { attribute, numbers, shown_at }
 import ./fixtures { Sketch, seeded_sketch, team }
-import ./geometry { Point }
+import ./geometry { Point, between }
 import ./notation
 import ./play { ordinal }
 import ./timeline { resolve }
@@ -29,9 +29,15 @@ test "a coach's text can't become markup" {
   expect svg.contains("&lt;b&gt;")
 }
 
-// The line of the SVG that draws the first pass with this rating.
+// The lines of the SVG that draw the passes with this rating, and their numbers.
+fn lines_for(svg: Str, rating: Str) -> List<Text> {
+  svg.lines().filter(line => line.starts_with("<g class='{rating}'>")).map(line => Text(line))
+}
+
+// What's drawn for the only pass with this rating.
 fn marks_for(svg: Str, rating: Str) -> Text {
-  svg.lines().first_where(line => line.starts_with("<g class='{rating}'>")) else panic("it's drawn")
+  [arrow, number] = lines_for(svg, rating) else panic("it's drawn once")
+  arrow + number
 }
 
 // The rating of each pass's arrow, from the bottom of the picture's layers to the top.
@@ -49,9 +55,10 @@ fn Patch.overlaps(self, other: Patch) -> Bool {
     and 2.0 * (@y - other.y).abs() < @height + other.height
 }
 
-// Each place where a shape that begins with `opening` is put, and the SVG from there on.
+// Each place on the pitch that has a shape that begins with `opening`, and the SVG from there on.
 fn placings(svg: Str, opening: Str) -> List<(List<F64>, Text)> {
-  svg.split_text("<g transform='translate(").filter_map(piece => {
+  above_legend = svg.cut_text(">run</text>").0
+  above_legend.split_text("<g transform='translate(").filter_map(piece => {
     (center, rest) = piece.cut_text(")'>")
     shape = try rest
     if shape.starts_with(opening) and not center.contains("<") {
@@ -171,18 +178,23 @@ test "the finished picture marks each pass by its verdict, with a cross for each
   play = seeded_sketch(each(0..40)).play()
   timeline = resolve(play)
   svg = draw(play, timeline)
-  drawn_passes =
-    svg.lines().filter(line => Rating.all.any(each => line.starts_with("<g class='{each.name}'>")))
-  expect drawn_passes.size == timeline.attempts.size
+  for rating in Rating.all {
+    count = timeline.attempts.count(attempt => attempt.verdict.rating() == rating)
+    expect lines_for(svg, rating.name).size == 2 * count
+  }
+
   for at, attempt in timeline.attempts {
-    marks = drawn_passes[at]
     (rating, label, crosses) = match attempt.verdict {
       :safe(_, _) => ("safe", "", 0)
       :risky(_, threats) => ("risky", " !", threats.size)
       :unreachable(_, _) => ("unreachable", " ?", 0)
     }
 
-    expect marks.starts_with("<g class='{rating}'>") and marks.contains(">{at + 1}{label}<")
+    // The passes with one rating are in the play's order, and their numbers follow them.
+    lines = lines_for(svg, rating)
+    index = timeline.attempts[..at].count(other => other.verdict.rating().name == rating)
+    (marks, number) = (lines[index], lines[lines.size / 2 + index])
+    expect number.contains(">{at + 1}{label}<")
     expect marks.contains("class='glow'") == (rating != "safe")
     expect marks.count("class='cross'") == crosses
     if attempt.verdict.flight() is some(flight) {
@@ -192,6 +204,13 @@ test "the finished picture marks each pass by its verdict, with a cross for each
       ends = numbers(attribute(marks, "points").replace(" ", ","), ',')
       expect gap((ends[0], ends[1]), flight.kick.from) < 0.1
       expect gap((ends[2], ends[3]), flight.to) < 0.1
+
+      // Its number is on its line, or 38 pixels beside it.
+      badge = badges(number)[0]
+      expect any sixths in 1..6 {
+        off = gap((badge.x, badge.y), between(flight.kick.from, flight.to, sixths, 6))
+        off < 0.1 or (off - 38.0 / 0.22).abs() < 0.1
+      }
     }
   }
 }
@@ -228,6 +247,7 @@ fn expect_nothing_hidden(svg: Str) {
   shown = badges(svg)
   for badge in shown {
     expect (shown + crosses).count(other => other.overlaps(badge)) == 1
+    expect 0.0 <= badge.x <= 880.0 and 0.0 <= badge.y <= 550.0
   }
 }
 
