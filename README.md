@@ -88,8 +88,9 @@ The claims are at the top of `resolve` in src/timeline.stet, and src/promises.st
   slows steadily, and arrives where its receiver is, at the first millisecond when it can. It's
   flagged as unreachable exactly when there's no such millisecond.
 - A pass is called safe exactly when it arrives and no defender can touch it at any millisecond of
-  its flight. A risky one names every defender who can and nobody else, each at their first chance,
-  soonest first. Reach is stretched by the hair that NOTES.md describes.
+  its flight. A risky one names every defender who can and nobody else, each once, at their first
+  chance and with where they set off from, soonest first. Reach is stretched by the hair that
+  NOTES.md describes.
 - The kick that's suggested for a flagged pass is safe in the same sense, and is the gentlest harder
   one that is, in steps of 0.5 m/s up to 25. If none is suggested, none of those is safe.
 
@@ -105,8 +106,8 @@ draw nothing. That it never stops like that for a play that can be read is only 
 
 **Only tested,** on examples and on generated plays, which have any slowing, reaction and reach:
 - That the text of a play is read as it's meant. The messages for mistakes are tested on examples.
-- That the ball can't slip past a defender between two milliseconds, that no defender is named
-  twice, where a defender's sprint starts, and who comes nearest to a safe pass and by how much.
+- That the ball can't slip past a defender between two milliseconds, and who comes nearest to a
+  safe pass and by how much.
   src/model.tests works whole plays out again in floats, with none of the program's geometry.
 - That the SVG shows each player and the ball where they are, and marks each pass by its verdict.
 

@@ -58,7 +58,12 @@ pub spec fn never_touches(defender: Track, flight: Flight, defending: Defending)
   every elapsed in 0..flight.duration + 1 { not can_touch(defender, flight, defending, elapsed) }
 }
 
-// The chance is the defender's first, and says where the ball is then.
+// Where a defender sets off from, to get to the ball when it has traveled for `elapsed`.
+spec fn sprint_start(defender: Track, flight: Flight, defending: Defending, elapsed: Int) -> Point {
+  place_at(defender, flight.kick.time + min(elapsed, defending.reaction))
+}
+
+// The chance is the defender's first, and says where they set off and where the ball is then.
 pub spec fn is_first_touch(
   chance: Chance,
   defender: Track,
@@ -66,6 +71,7 @@ pub spec fn is_first_touch(
   defending: Defending,
 ) -> Bool {
   chance.elapsed <= flight.duration
+    and chance.from == sprint_start(defender, flight, defending, chance.elapsed)
     and chance.at == flight.position(chance.elapsed)
     and can_touch(defender, flight, defending, chance.elapsed)
     and every sooner in 0..chance.elapsed { not can_touch(defender, flight, defending, sooner) }
@@ -75,6 +81,7 @@ fn chance_at(defender: Track, flight: Flight, defending: Defending, elapsed: Tim
   require elapsed <= flight.duration
   claim result.intercepts() == can_touch(defender, flight, defending, elapsed)
   claim result.elapsed == elapsed and result.at == flight.position(elapsed)
+  claim result.from == sprint_start(defender, flight, defending, elapsed)
 
   unaware = min(elapsed, defending.reaction)
   from = defender.position(flight.kick.time + unaware)

@@ -72,9 +72,10 @@ spec fn is_clear(flight: Flight, play: Play, tracks: [Track], receiver: PlayerId
     and every id in 0..play.players.size { is_harmless(id, play, tracks, flight) }
 }
 
-// `threats` has all the defenders who can touch the ball and nobody else, soonest first.
+// `threats` has each defender who can touch the ball, once, and nobody else, soonest first.
 spec fn are_the_threats(threats: [Threat], play: Play, tracks: [Track], flight: Flight) -> Bool {
   (every threat in threats { is_real(threat, play, tracks, flight) })
+    and threats.all_distinct(threat => threat.defender)
     and (every id in 0..play.players.size {
       is_harmless(id, play, tracks, flight) or any threat in threats { threat.defender == id }
     })
@@ -108,6 +109,9 @@ pub fn judge(play: Play, tracks: [Track], kick: Kick, receiver: PlayerId) -> Ver
     invariant every id in 0..defender {
       is_harmless(id, play, tracks, flight) or any threat in threats { threat.defender == id }
     }
+
+    invariant every threat in threats { threat.defender < defender }
+    invariant threats.all_distinct(threat => threat.defender)
 
     if player.side == :attack { continue }
     chance = best_chance(tracks[defender], flight, play.settings.defending)
