@@ -91,10 +91,12 @@ The claims are at the top of `resolve` in src/timeline.stet, and src/promises.st
   its flight. A risky one names every defender who can and nobody else, each once, at their first
   chance and with where they set off from, soonest first. Reach is stretched by the hair that
   NOTES.md describes.
+- For a safe pass, the defender who's said to come nearest falls short by just the distance in the
+  timeline, and no defender comes nearer at any millisecond. One is named whenever the play has any.
 - The kick that's suggested for a flagged pass is safe in the same sense, and is the gentlest harder
   one that is, in steps of 0.5 m/s up to 25. If none is suggested, none of those is safe.
 
-The last three hold for the finished tracks, with all the runs in them. A suggested kick is judged
+The last four hold for the finished tracks, with all the runs in them. A suggested kick is judged
 against those same tracks, and not against the play that you'd get by taking it.
 
 **Checked at run time,** on every call. If one of these checks failed, the program would stop and
@@ -106,9 +108,8 @@ draw nothing. That it never stops like that for a play that can be read is only 
 
 **Only tested,** on examples and on generated plays, which have any slowing, reaction and reach:
 - That the text of a play is read as it's meant. The messages for mistakes are tested on examples.
-- That the ball can't slip past a defender between two milliseconds, and who comes nearest to a
-  safe pass and by how much.
-  src/model.tests works whole plays out again in floats, with none of the program's geometry.
+- That the ball can't slip past a defender between two milliseconds. src/model.tests works whole
+  plays out again in floats, with none of the program's geometry.
 - That the SVG shows each player and the ball where they are, and marks each pass by its verdict.
 
 The report's words, the words that name a circle, and the rest of the picture are tested on

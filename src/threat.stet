@@ -27,6 +27,7 @@ spec fn is_in_reach(defender: Point, ball: Point, cover: Int, drift: Int) -> Boo
 fn miss_by(defender: Point, ball: Point, cover: Int, drift: Distance) -> Int {
   require cover >= 0
   claim (result <= 0) == is_in_reach(defender, ball, cover, drift)
+  claim if result > 0 { result == distance(defender, ball) - cover }
 
   gap = distance(defender, ball)
 
@@ -77,11 +78,25 @@ pub spec fn is_first_touch(
     and every sooner in 0..chance.elapsed { not can_touch(defender, flight, defending, sooner) }
 }
 
+// How far the ball is, after `elapsed`, from all the ground that the defender can cover by then.
+pub spec fn margin(defender: Track, flight: Flight, defending: Defending, elapsed: Int) -> Int {
+  opaque
+  if not (0 <= elapsed <= flight.duration) { return 0 }
+  cover = defending.reach + defender.top_speed * max(elapsed - defending.reaction, 0)
+  distance(sprint_start(defender, flight, defending, elapsed), flight.position(elapsed)) - cover
+}
+
+// The defender never gets nearer to the ball than `miss`.
+pub spec fn keeps_off_by(miss: Int, defender: Track, flight: Flight, defending: Defending) -> Bool {
+  every elapsed in 0..flight.duration + 1 { miss <= margin(defender, flight, defending, elapsed) }
+}
+
 fn chance_at(defender: Track, flight: Flight, defending: Defending, elapsed: Time) -> Chance {
   require elapsed <= flight.duration
   claim result.intercepts() == can_touch(defender, flight, defending, elapsed)
   claim result.elapsed == elapsed and result.at == flight.position(elapsed)
   claim result.from == sprint_start(defender, flight, defending, elapsed)
+  claim result.intercepts() or result.miss == margin(defender, flight, defending, elapsed)
 
   unaware = min(elapsed, defending.reaction)
   from = defender.position(flight.kick.time + unaware)
@@ -97,12 +112,20 @@ pub fn best_chance(defender: Track, flight: Flight, defending: Defending) -> Cha
   claim result.elapsed <= flight.duration
   claim if result.intercepts() { is_first_touch(result, defender, flight, defending) }
   claim if not result.intercepts() { never_touches(defender, flight, defending) }
+  claim if not result.intercepts() {
+    result.miss == margin(defender, flight, defending, result.elapsed)
+      and keeps_off_by(result.miss, defender, flight, defending)
+  }
 
   var best = chance_at(defender, flight, defending, 0)
   if best.intercepts() { return best }
   for elapsed in 1..flight.duration + 1 {
     // So a chance that's found here is the first.
     invariant every sooner in 0..elapsed { not can_touch(defender, flight, defending, sooner) }
+    invariant best.miss == margin(defender, flight, defending, best.elapsed)
+    invariant every sooner in 0..elapsed {
+      best.miss <= margin(defender, flight, defending, sooner)
+    }
 
     chance = chance_at(defender, flight, defending, elapsed)
     if chance.intercepts() { return chance }
@@ -142,5 +165,18 @@ pub proof fn touches_ignore_the_future(
   require agree_until(a, b, time), ends_by(flight, time)
   claim every elapsed in 0..flight.duration + 1 {
     can_touch(a, flight, defending, elapsed) == can_touch(b, flight, defending, elapsed)
+  }
+}
+
+pub proof fn margins_ignore_the_future(
+  a: Track,
+  b: Track,
+  flight: Flight,
+  defending: Defending,
+  time: Int,
+) {
+  require agree_until(a, b, time), ends_by(flight, time)
+  claim every elapsed in 0..flight.duration + 1 {
+    margin(a, flight, defending, elapsed) == margin(b, flight, defending, elapsed)
   }
 }

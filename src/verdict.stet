@@ -7,7 +7,10 @@ import ./ball {
 }
 import ./geometry { Point }
 import ./play { Play, PlayerId }
-import ./threat { Chance, best_chance, is_first_touch, never_touches, touches_ignore_the_future }
+import ./threat {
+  Chance, best_chance, is_first_touch, keeps_off_by, margin, margins_ignore_the_future,
+  never_touches, touches_ignore_the_future,
+}
 import ./track { Track, agree_until, place_at }
 
 pub data Threat { defender: PlayerId, chance: Chance }
@@ -82,11 +85,35 @@ spec fn are_the_threats(threats: [Threat], play: Play, tracks: [Track], flight: 
     and every i in 1..threats.size { threats[i - 1].chance.elapsed <= threats[i].chance.elapsed }
 }
 
+// The threat is a defender's, who falls short of the ball by just its `miss` at its time.
+spec fn is_real_miss(threat: Threat, play: Play, tracks: [Track], flight: Flight) -> Bool {
+  opaque
+  threat.defender < min(tracks.size, play.players.size)
+    and play.players[threat.defender].side == :defense
+    and threat.chance.elapsed <= flight.duration
+    and threat.chance.miss
+      == margin(tracks[threat.defender], flight, play.settings.defending, threat.chance.elapsed)
+}
+
+// No defender ever comes nearer than `nearest` does, and it's only none if there are no defenders.
+spec fn is_nearest(nearest: Threat?, play: Play, tracks: [Track], flight: Flight) -> Bool {
+  opaque
+  (if nearest is some(threat) { is_real_miss(threat, play, tracks, flight) })
+    and every id, player in play.players {
+      if player.side == :defense {
+        nearest is some(threat)
+          and id < tracks.size
+          and keeps_off_by(threat.chance.miss, tracks[id], flight, play.settings.defending)
+      }
+    }
+}
+
 // The verdict is the one that its kick deserves, if the players keep to these tracks.
 pub spec fn is_fair(verdict: Verdict, play: Play, tracks: [Track], receiver: PlayerId) -> Bool {
   opaque
   receiver < tracks.size and match verdict {
-    :safe(flight, _) => is_clear(flight, play, tracks, receiver)
+    :safe(flight, nearest) =>
+      is_clear(flight, play, tracks, receiver) and is_nearest(nearest, play, tracks, flight)
     :risky(flight, threats) => is_aimed(flight, tracks[receiver])
       and threats.size > 0
       and are_the_threats(threats, play, tracks, flight)
@@ -112,6 +139,14 @@ pub fn judge(play: Play, tracks: [Track], kick: Kick, receiver: PlayerId) -> Ver
 
     invariant every threat in threats { threat.defender < defender }
     invariant threats.all_distinct(threat => threat.defender)
+    invariant every near in misses { is_real_miss(near, play, tracks, flight) }
+    invariant every id in 0..defender {
+      if threats.is_empty() and play.players[id].side == :defense {
+        any near in misses {
+          keeps_off_by(near.chance.miss, tracks[id], flight, play.settings.defending)
+        }
+      }
+    }
 
     if player.side == :attack { continue }
     chance = best_chance(tracks[defender], flight, play.settings.defending)

@@ -65,6 +65,27 @@ proof fn threat_stays_real(
   )
 }
 
+proof fn nearest_stays_nearest(
+  nearest: Threat?,
+  flight: Flight,
+  play: Play,
+  a: [Track],
+  b: [Track],
+  time: Int,
+) {
+  require all_agree_until(a, b, time), ends_by(flight, time), is_nearest(nearest, play, a, flight)
+  claim is_nearest(nearest, play, b, flight)
+
+  spec defending = play.settings.defending
+  prove every id in 0..a.size {
+    every elapsed in 0..flight.duration + 1 {
+      margin(a[id], flight, defending, elapsed) == margin(b[id], flight, defending, elapsed)
+    }
+  } by {
+    margins_ignore_the_future(a[id], b[id], flight, defending, time)
+  }
+}
+
 pub proof fn verdict_stays_fair(
   verdict: Verdict,
   play: Play,
@@ -80,6 +101,7 @@ pub proof fn verdict_stays_fair(
   if verdict.flight() is some(flight) {
     aim_ignores_the_future(flight, a[receiver], b[receiver], time)
     defenders_ignore_the_future(flight, play, a, b, time)
+    if verdict is :safe(_, nearest) { nearest_stays_nearest(nearest, flight, play, a, b, time) }
     if verdict is :risky(_, threats) {
       prove every threat in threats { is_real(threat, play, b, flight) } by {
         threat_stays_real(threat, flight, play, a, b, time)
