@@ -110,7 +110,9 @@ draw nothing. That it never stops like that for a play that can be read is only 
 - That the text of a play is read as it's meant. The messages for mistakes are tested on examples.
 - That the ball can't slip past a defender between two milliseconds. src/model.tests works whole
   plays out again in floats, with none of the program's geometry.
-- That the SVG shows each player and the ball where they are, and marks each pass by its verdict.
+- That a pass is safe when you take its suggested kick and work the play out again.
+- That the SVG shows each player and the ball where they are, and marks each pass by its verdict,
+  with no safe arrow over a flagged one and no number over another.
 
 The report's words, the words that name a circle, and the rest of the picture are tested on
 examples alone.

@@ -1,4 +1,4 @@
-import ./fixtures { Sketch, needs_of, spot, team }
+import ./fixtures { Sketch, needs_of, seeded_sketch, spot, team }
 import ./geometry { Point, distance }
 import ./notation
 import ./possession { Transfer }
@@ -88,14 +88,32 @@ test "each pass is judged as it would be with the whole play known" (sketch: Ske
   }
 }
 
+// Takes each piece of advice by itself, and returns how many there were.
+fn expect_advice_works(play: Play, timeline: Timeline) -> Int {
+  for index, attempt in timeline.attempts {
+    kick = attempt.advice else continue
+    var changed = copy play
+    changed.actions[attempt.action].deed = :pass(Pass { ..attempt.pass, kick })
+    expect resolve(changed).attempts[index].verdict is :safe(_, _)
+  }
+
+  timeline.attempts.count(attempt => attempt.advice is not none)
+}
+
 test "a coach who takes the advice gets a safe pass" (sketch: Sketch) {
-  var play = sketch.play()
+  play = sketch.play()
   timeline = resolve(play) catch _ { return }
-  index = timeline.attempts.find_where(attempt => attempt.advice is not none) else return
-  attempt = timeline.attempts[index]
-  kick = attempt.advice else panic("it has some")
-  play.actions[attempt.action].deed = :pass(Pass { ..attempt.pass, kick })
-  expect resolve(play).attempts[index].verdict is :safe(_, _)
+  _ = expect_advice_works(play, timeline)
+}
+
+test "the advice works in plays that use the whole pitch" {
+  var taken = 0
+  for seed in 0..150 {
+    play = seeded_sketch(seed).play()
+    taken += expect_advice_works(play, resolve(play))
+  }
+
+  expect taken >= 50
 }
 
 test "no kick is advised when a defender is right in the way" {
