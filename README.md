@@ -12,7 +12,8 @@ the risky passes highlighted. Open the SVG in any web browser.
 
 A report on each pass goes to standard error, and `-` reads the play from standard input. The exit
 code is 0 if the play was drawn, even with flagged passes, 1 for a mistake in the play, 2 for a bad
-option or a file that can't be read, and 3 if the SVG couldn't be written.
+option, a play that can't be read or an `-o` that would overwrite it, and 3 if the SVG couldn't be
+written.
 
 ## Writing a play
 
@@ -47,8 +48,8 @@ left corner. A name is one word, case doesn't matter, and `# ` starts a comment.
 
 Passes happen in the order that you list them, and so do each player's runs. Each starts as soon as
 the one before it has ended, and the first starts at once. To hold one back, end its line with
-`when CUE [and CUE]...`, `wait SECONDS` (up to 600), or both. The wait counts from the moment that
-it would otherwise start.
+`when CUE [and CUE]...`, `wait SECONDS` (up to 600), or both in that order. The wait counts from the
+moment that it would otherwise start.
 
 A cue is `NAME receives`, `NAME passes`, `NAME starts` (a run) or `NAME arrives` (at the end of
 one). If that happens more than once, say which, as in `when Ben receives 2nd`.
