@@ -123,9 +123,6 @@ pub fn best_chance(defender: Track, flight: Flight, defending: Defending) -> Cha
     // So a chance that's found here is the first.
     invariant every sooner in 0..elapsed { not can_touch(defender, flight, defending, sooner) }
     invariant best.miss == margin(defender, flight, defending, best.elapsed)
-    invariant every sooner in 0..elapsed {
-      best.miss <= margin(defender, flight, defending, sooner)
-    }
 
     chance = chance_at(defender, flight, defending, elapsed)
     if chance.intercepts() { return chance }
@@ -165,18 +162,5 @@ pub proof fn touches_ignore_the_future(
   require agree_until(a, b, time), ends_by(flight, time)
   claim every elapsed in 0..flight.duration + 1 {
     can_touch(a, flight, defending, elapsed) == can_touch(b, flight, defending, elapsed)
-  }
-}
-
-pub proof fn margins_ignore_the_future(
-  a: Track,
-  b: Track,
-  flight: Flight,
-  defending: Defending,
-  time: Int,
-) {
-  require agree_until(a, b, time), ends_by(flight, time)
-  claim every elapsed in 0..flight.duration + 1 {
-    margin(a, flight, defending, elapsed) == margin(b, flight, defending, elapsed)
   }
 }

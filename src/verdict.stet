@@ -8,8 +8,8 @@ import ./ball {
 import ./geometry { Point }
 import ./play { Play, PlayerId }
 import ./threat {
-  Chance, best_chance, is_first_touch, keeps_off_by, margin, margins_ignore_the_future,
-  never_touches, touches_ignore_the_future,
+  Chance, best_chance, is_first_touch, keeps_off_by, margin, never_touches,
+  touches_ignore_the_future,
 }
 import ./track { Track, agree_until, place_at }
 

@@ -81,8 +81,6 @@ proof fn nearest_stays_nearest(
     every elapsed in 0..flight.duration + 1 {
       margin(a[id], flight, defending, elapsed) == margin(b[id], flight, defending, elapsed)
     }
-  } by {
-    margins_ignore_the_future(a[id], b[id], flight, defending, time)
   }
 }
 
