@@ -1,26 +1,28 @@
 # Notes
 
 ## Open questions
-- **What happens after an unreachable pass?** The spec says that it's flagged, and that the ball is
-  always with a player or traveling between two. So it isn't played, and the passer keeps the ball.
-  Runs that are cued on the kick still go, since they may be why it can't get there. Whatever waits
-  for it to be received is reported as not played.
-- **Does a possible interception end the play?** No. The pass is highlighted and the play goes on,
-  so that the coach sees every risky pass at once.
-- **May a runner collect a ball that has stopped?** No. The ball has to meet them on their run while
-  it's still rolling, so a pass into space that dies 0.1 s before they'd get there is unreachable.
-  The other choice is to let it lie, and give defenders that time to get to it too.
+- **Does a presser see a pass that's kicked at 0 s straight away?** No. Until their reaction time has
+  passed they see the play "as it began", which is taken to be before any kick, so they go for the
+  first passer. Otherwise they'd follow that pass sooner than their reaction time allows.
 
 ## Rules that must always hold
 1. The ball is always with exactly one player, or traveling between two.
 2. Nobody runs faster than their listed speed.
 3. A pass arrives where its receiver is at that moment, and one that can't is flagged.
-4. A pass is never called safe if a defender could get to the ball first.
-5. Nobody goes before their cue, or later than it asks.
+4. A pass is never called safe if a defender could get to the ball first, even one who marks or
+   presses.
+5. Nobody goes before their cue, or later than it asks, whoever is marking or pressing.
 6. Cues that wait on each other are reported by name, and no others are blamed.
 7. The picture shows the play that was worked out.
+8. A defender who marks or presses never jumps, never beats their speed, and never follows their
+   target sooner than their reaction time allows.
+9. A suggested kick is still safe when the coach takes it.
 
 ## Other rules
+- An unreachable pass isn't played. Runs that are cued on its kick still go, and whatever waits for
+  it to be received is reported as not played.
+- A risky pass doesn't end the play.
+- Nobody collects a stopped ball, so a pass that dies 0.1 s before its runner comes is unreachable.
 - Players reach their speed and turn at once. A receiver keeps to their run, and doesn't go to meet
   the ball.
 - A ball's last fraction of a millisecond doesn't count, so a receiver who's within 0.01 mm of where
@@ -28,15 +30,27 @@
 - The report rounds a shortfall up to 0.1 m, so a defender who misses by 1 cm is "0.1 m short".
 - Only passes are judged. A defender never tackles a player who has the ball, and teammates never
   block a pass.
-- While defenders react they keep to their own run. A sprint for the ball is only drawn as a ghost,
-  and doesn't change where they are for the next pass.
+- While defenders react they keep to their own run, mark or press. A sprint for the ball is at their
+  top speed, is only drawn as a ghost, and doesn't change where they are for the next pass.
+- A marker or presser takes steps of 0.1 s, straight toward where their target was a reaction time
+  before the step began, and no nearer than the gap. They don't back off if the target comes nearer.
+- A presser's target is the receiver of the latest pass that they've seen kicked, even an
+  unreachable one, or else the first passer.
+- A defender's next line waits only for a mark or press to start, and ends it by starting, even in
+  mid-step. With no next line that starts, it goes on, but it never makes the play longer. One that
+  starts after the play is over isn't drawn, and isn't reported as not played.
+- `starts`, `arrives` and the numbering of runs count runs alone. Marks and presses aren't numbered.
+- A pass that arrives says how far from its receiver each defender is who's pressing, or marking
+  that receiver, during its last millisecond. That's to the nearest 0.1 m, with halves rounded up,
+  in the order of the `defender` lines.
 - A ball that comes within a defender's reach between two milliseconds counts. To be sure of that,
   reach is stretched a little: by under 0.2 mm at the defaults, and by 3.3 cm at the very most.
 - A flagged pass suggests the gentlest harder kick that's safe, in steps of 0.5 m/s up to 25. That's
   for that pass alone, and taking it changes the times of later ones.
 - These are mistakes, which stop at the first and write no picture: a play with no pass, a pass by
-  someone who hasn't got the ball, to themselves or to a defender, a run above the player's speed, a
-  point off the pitch, a name or a setting given twice, and a cue for something that never happens.
+  someone who hasn't got the ball, to themselves or to a defender, a run, mark or press above the
+  player's speed, a mark or press by an attacker, a mark on a defender, a point off the pitch, a name
+  or a setting given twice, and a cue for something that never happens.
 - Cues that wait on each other write no picture either. Every such circle is reported, with lines.
 - Settings and players can be on any line. A title takes the rest of its line, even a `#`. Only LF
   or CR LF ends a line, so a title or a comment runs on past a lone CR or a Unicode line separator.
