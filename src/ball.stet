@@ -1,5 +1,7 @@
 // How a kicked ball rolls, and where it can meet a runner.
-import ./geometry { Point, Time, between, distance, is_within, is_within_longer, partway, second }
+import ./geometry {
+  Point, Time, between, distance, is_within, is_within_longer, partway, second, squared_distance,
+}
 import ./track { Track, agree_until, place_at }
 
 pub type KickSpeed = Int where 1000 <= it <= 50_000  // In millimeters a second.
@@ -78,20 +80,40 @@ pub spec fn is_aimed(flight: Flight, receiver: Track) -> Bool {
     and every sooner in 1..flight.duration { not can_meet(flight.kick, receiver, sooner) }
 }
 
+// The ball can't meet the receiver at any moment up to `time`.
+pub spec fn misses_until(kick: Kick, receiver: Track, time: Int) -> Bool {
+  every elapsed in 1..time - kick.time + 1 { not can_meet(kick, receiver, elapsed) }
+}
+
 // The ball would stop before it could meet the receiver.
 pub spec fn falls_short(kick: Kick, receiver: Track) -> Bool {
   every elapsed in 1..kick.rolling_time() + 1 { not can_meet(kick, receiver, elapsed) }
 }
 
 // Aims at the first place where the ball can meet the receiver, or returns none if it would stop
-// before it could. A runner may cross in and out of range, so this tries every millisecond.
+// before it could.
 pub fn Kick.aim_at(self, receiver: Track) -> Flight? {
   claim if result is some(flight) { flight.kick == self and is_aimed(flight, receiver) }
   claim (result is none) == falls_short(self, receiver)
 
-  for elapsed in 1..@rolling_time() + 1 {
+  @aim_between(receiver, @time, @time + @rolling_time())
+}
+
+// Carries on a search that has found nothing up to `after`, as far as `until`. A runner may cross
+// in and out of range, so this tries every millisecond.
+pub fn Kick.aim_between(self, receiver: Track, after: Time, until: Time) -> Flight? {
+  require @time <= after
+  proved require misses_until(self, receiver, after)
+  claim if result is some(flight) {
+    flight.kick == self and is_aimed(flight, receiver) and ends_by(flight, until)
+  }
+
+  claim if result is none { misses_until(self, receiver, until) }
+
+  for elapsed in after - @time + 1..min(until - @time, @rolling_time()) + 1 {
     to = receiver.position(@time + elapsed)
-    if distance(@from, to) <= @rolled(elapsed) {
+    rolled = @rolled(elapsed)
+    if squared_distance(@from, to) <= rolled * rolled {
       return Flight { kick: self, to, duration: elapsed }
     }
   }

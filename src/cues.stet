@@ -4,14 +4,6 @@ part circles, proofs/cues
 import graph { Graph }
 import ./play { ActionId, Event, Play, PlayerId, end_of, start_of }
 
-pub data Agenda {
-  // For each action, the events that have to happen before it starts.
-  waits: List<List<Event>>,
-  // Every event comes after those that it waits for. The end of a pass also comes after every event
-  // that doesn't depend on it, so all the runs that could affect a pass are known when it's aimed.
-  order: List<Event>,
-}
-
 pub data Wait { action: ActionId, event: Event }
 
 // Each circle is a group of waits that hold each other up. Actions that are only stuck behind a
@@ -25,7 +17,7 @@ pub spec fn are_the_waits(waits: [List<Event>], play: Play) -> Bool {
 }
 
 // `order` has each of the play's events once, after all those that it needs.
-pub spec fn is_schedule(order: [Event], play: Play) -> Bool {
+spec fn is_schedule(order: [Event], play: Play) -> Bool {
   order.all_distinct(event => event)
     and (every event: Event { order.has(event) == (event.action < play.actions.size) })
     and every at in 0..order.size {
@@ -35,38 +27,18 @@ pub spec fn is_schedule(order: [Event], play: Play) -> Bool {
     }
 }
 
-// Whatever comes after a pass is received needs that, or something else that comes after it.
-pub spec fn receives_last(order: [Event], play: Play) -> Bool {
-  every later in 0..order.size {
-    every at in 0..later {
-      if play.is_reception(order[at]) {
-        any between in at..later { play.needs(order[later], order[between]) }
-      }
-    }
-  }
-}
-
-pub fn agenda(play: Play) -> Agenda {
-  claim if succeeds { are_the_waits(result.waits, play) }
-  claim if succeeds {
-    is_schedule(result.order, play) and receives_last(result.order, play)
-  }
+// Returns the events that each action waits for, unless some of them wait on each other.
+pub fn checked_waits(play: Play) -> List<List<Event>> {
+  claim if succeeds { are_the_waits(result, play) }
 
   // A play is refused just when it has cues that wait on each other, and those are named.
   claim if succeeds { has_no_circle(play) }
   claim if fails deadlock { names_the_circles(deadlock, play) }
 
   waits = waits_of(play)
-  events = in_order(play, waits)
-  received = count_receptions(play, waits, events)
-
-  // The sort is stable, so it keeps each event after its needs.
-  var order = copy events
-  order.sort_by(event => received[node_of(event)])
-  proof sorting_keeps_needs_first(play, received, events, order)
-  proof sorting_puts_receptions_last(play, received, order)
-  proof schedule_rules_out_circles(play, order)
-  Agenda { waits, order }
+  _order = in_order(play, waits)
+  proof schedule_rules_out_circles(play, _order)
+  waits
 }
 
 fn in_order(play: Play, waits: [List<Event>]) -> List<Event> {
@@ -102,28 +74,6 @@ fn edges_of(waits: [List<Event>]) -> List<(Int, Int)> {
   }
 
   edges
-}
-
-// How many passes have to have been received for each event to happen, counting its own.
-fn count_receptions(play: Play, waits: [List<Event>], order: [Event]) -> List<Int> {
-  proved require are_the_waits(waits, play) and is_schedule(order, play)
-  claim are_counts(result, play)
-
-  var received = List.filled(2 * waits.size, 0)
-  for at, event in order {
-    invariant every done in 0..at { is_counted(received, play, order[done]) }
-
-    spec before = received
-    count = match event.phase {
-      :start => waits[event.action].map(needed => received[node_of(needed)]).max() else 0
-      :end => received[node_of(start_of(event.action))] + Int(play.is_reception(event))
-    }
-
-    received[node_of(event)] = count
-    proof counting_goes_on(play, order, at, before, received)
-  }
-
-  received
 }
 
 // Besides its cues, a run waits for the player's last run, and a pass for the last pass.

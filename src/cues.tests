@@ -1,10 +1,9 @@
 import ./fixtures { Step, generated_play, needs_of, team }
 import ./notation
-import ./play { Phase }
 
 fn explanation(lines: Str) -> Text {
   play = notation.parse(team + lines) catch e { panic("{e.message}") }
-  _ = agenda(play) catch e { return e.explain(play) }
+  _ = checked_waits(play) catch e { return e.explain(play) }
   "none"
 }
 
@@ -61,7 +60,7 @@ test "just the actions that wait for themselves are blamed" (
   }
 
   var blamed = Set<Int>()
-  _ = agenda(play) catch e {
+  _ = checked_waits(play) catch e {
     expect not stuck.is_empty()
     for circle in e.circles {
       for wait in circle { _ = blamed.add(wait.action) }
@@ -71,18 +70,12 @@ test "just the actions that wait for themselves are blamed" (
   expect blamed == stuck
 }
 
-test "events follow their needs, and a pass ends after all that doesn't need it" (
-  starts: [(u8, u8); 5],
-  steps: List<Step>,
-) {
+test "events follow their needs" (starts: [(u8, u8); 5], steps: List<Step>) {
   play = generated_play(starts, steps.first_items(10), may_look_ahead: false)
-  order = agenda(play).order
+  order = in_order(play, waits_of(play))
   expect order.size == 2 * play.actions.size and Set.of(order).size == order.size
   for at, event in order {
     expect needs_of(play, event).all(need => order[..at].has(need))
-    if event.phase == Phase.end and play.actions[event.action].deed is :pass(_) {
-      expect order[at + 1..].all(later => all_needs_of(play, later).has(event))
-    }
   }
 }
 

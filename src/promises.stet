@@ -6,20 +6,6 @@ spec fn has_listed_speeds(tracks: [Track], play: Play) -> Bool {
     and every id in 0..tracks.size { tracks[id].top_speed == play.players[id].speed }
 }
 
-// All that the action needs has happened, and `time` is its wait after the last of that.
-spec fn is_on_cue(time: Time, id: ActionId, times: Map<Event, Time>, play: Play) -> Bool {
-  opaque
-  if id >= play.actions.size { return false }
-  ready = time - play.actions[id].wait
-  ready >= 0
-    and (every cue: Event {
-      if play.needs(start_of(id), cue) { times.get(cue) is some(given) and given <= ready }
-    })
-    and (ready == 0 or any cue: Event {
-      play.needs(start_of(id), cue) and times.get(cue) is some(given) and given == ready
-    })
-}
-
 // Each action starts on cue, and is only left out if something that it needs never happens.
 spec fn keeps_to_cues(times: Map<Event, Time>, play: Play) -> Bool {
   opaque
@@ -29,36 +15,6 @@ spec fn keeps_to_cues(times: Map<Event, Time>, play: Play) -> Bool {
       none => not times.has(end_of(id))
         and any cue: Event { play.needs(start_of(id), cue) and not times.has(cue) }
     }
-  }
-}
-
-// How long it takes to run from `from` to each of the stops in turn.
-spec fn run_time(from: Point, stops: [Point], speed: RunSpeed) -> Int {
-  claim result >= 0
-
-  last = stops.last() else return 0
-  others = stops[..stops.size - 1]
-  run_time(from, others, speed) + leg_time(others.last() else from, last, speed)
-}
-
-// Where such a runner is after `elapsed`. Each leg is straight and steady.
-spec fn place_on_run(from: Point, stops: [Point], speed: RunSpeed, elapsed: Int) -> Point {
-  last = stops.last() else return from
-  others = stops[..stops.size - 1]
-  (turn, end) = (run_time(from, others, speed), run_time(from, stops, speed))
-  if elapsed <= turn { return place_on_run(from, others, speed, elapsed) }
-  if elapsed >= end {
-    last
-  } else {
-    partway(others.last() else from, last, elapsed - turn, end - turn)
-  }
-}
-
-// The player sets off at `start` from wherever they are, and makes the run with no pause.
-spec fn is_run(track: Track, run: Run, start: Time, end: Time) -> Bool {
-  from = place_at(track, start)
-  end == start + run_time(from, run.stops, run.speed) and every moment in start..end + 1 {
-    place_at(track, moment) == place_on_run(from, run.stops, run.speed, moment - start)
   }
 }
 

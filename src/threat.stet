@@ -1,7 +1,7 @@
 // Whether a defender could get to a pass first.
-import ./ball { Flight, ends_by }
+import ./ball { Flight }
 import ./geometry { Distance, Point, Time, distance, is_within, meter, second, squared_distance }
-import ./track { Track, agree_until, place_at }
+import ./track { Track, place_at }
 
 pub type Reaction = Int where 0 <= it <= 5 * second
 pub type Reach = Int where 0 <= it <= 5 * meter
@@ -148,19 +148,5 @@ pub proof fn a_body_in_the_way_counts(
     not never_touches(defender, flight, defending)
   } by {
     prove can_touch(defender, flight, defending, elapsed)
-  }
-}
-
-// Where the defender goes after the ball arrives doesn't matter.
-pub proof fn touches_ignore_the_future(
-  a: Track,
-  b: Track,
-  flight: Flight,
-  defending: Defending,
-  time: Int,
-) {
-  require agree_until(a, b, time), ends_by(flight, time)
-  claim every elapsed in 0..flight.duration + 1 {
-    can_touch(a, flight, defending, elapsed) == can_touch(b, flight, defending, elapsed)
   }
 }

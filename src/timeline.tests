@@ -1,3 +1,4 @@
+import ./ball { Kick }
 import ./fixtures { Sketch, needs_of, seeded_sketch, spot, team }
 import ./geometry { Point, distance }
 import ./notation
@@ -76,7 +77,7 @@ test "each pass is judged as it would be with the whole play known" (sketch: Ske
   timeline = resolve(play) catch _ { return }
   for index, attempt in timeline.attempts {
     passer = play.actions[attempt.action].player
-    time = timeline.time_of(Event { action: attempt.action, phase: :start })
+    time = timeline.times[start_of(attempt.action)]
     from = timeline.tracks[passer].position(time)
     kick = Kick { from, time, speed: attempt.pass.kick, slowing: play.settings.slowing }
     expect attempt.verdict == judge(play, timeline.tracks, kick, attempt.pass.receiver)

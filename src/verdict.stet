@@ -1,17 +1,11 @@
 // Judges one pass: whether it can get there, and who could cut it out.
 part proofs/verdict
 
-import ./ball {
-  Flight, Kick, KickSpeed, aim_ignores_the_future, ends_by, falls_short, harder_arrives_no_later,
-  is_aimed,
-}
+import ./ball { Flight, Kick, KickSpeed, falls_short, is_aimed }
 import ./geometry { Point }
 import ./play { Play, PlayerId }
-import ./threat {
-  Chance, best_chance, is_first_touch, keeps_off_by, margin, never_touches,
-  touches_ignore_the_future,
-}
-import ./track { Track, agree_until, place_at }
+import ./threat { Chance, best_chance, is_first_touch, keeps_off_by, margin, never_touches }
+import ./track { Track, place_at }
 
 pub data Threat { defender: PlayerId, chance: Chance }
 
@@ -209,9 +203,4 @@ pub fn safer_kick(play: Play, tracks: [Track], kick: Kick, receiver: PlayerId) -
   }
 
   none
-}
-
-// The two sets of tracks only differ after `time`.
-pub spec fn all_agree_until(a: [Track], b: [Track], time: Int) -> Bool {
-  a.size == b.size and every id in 0..a.size { agree_until(a[id], b[id], time) }
 }
