@@ -22,6 +22,14 @@ pub data Player { name: Text, side: Side, start: Point, speed: RunSpeed }
 
 pub data Run { stops: List<Point>, speed: RunSpeed }
 pub data Pass { receiver: PlayerId, kick: KickSpeed }
+
+// A marker follows one player, and a presser whoever is getting the ball.
+pub type Target = player(PlayerId) | ball
+pub type Gap = Int where 0 <= it <= 20 * meter
+
+// A mark or a press.
+pub data Chase { target: Target, gap: Gap, speed: RunSpeed }
+
 pub type Deed = run(Run) | pass(Pass)
 
 // A pass starts when it's kicked, and ends when it's received.

@@ -1,6 +1,9 @@
 // Who has the ball, and when.
-import ./ball { Flight, ends_by }
-import ./play { PlayerId }
+import ./ball { Flight, Kick, ends_by }
+import ./play { ActionId, Pass, PlayerId }
+
+// A pass that has been kicked, or would have been if it weren't unreachable.
+pub data Kicked { action: ActionId, pass: Pass, kick: Kick }
 
 pub data Transfer { from: PlayerId, to: PlayerId, flight: Flight } where from != to
 

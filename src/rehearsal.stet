@@ -3,13 +3,10 @@ import ./ball { Kick }
 import ./cues { are_the_waits }
 import ./geometry { Time }
 import ./play { ActionId, Event, Pass, Play, end_of }
-import ./possession { Possession }
+import ./possession { Kicked, Possession }
 import ./running { follow }
 import ./schedule { Schedule }
 import ./track { Track }
-
-// A pass that has been kicked, or would have been if it weren't unreachable.
-pub data Kicked { action: ActionId, pass: Pass, kick: Kick }
 
 // Whatever is still to start does so at `now` or later, so nothing before then can change.
 pub data Rehearsal {

@@ -5,8 +5,8 @@ import ./ball { KickSpeed }
 import ./cues { has_no_circle, names_the_circles }
 import ./geometry { Time }
 import ./play { ActionId, Event, Pass, Play, PlayerId, end_of, start_of }
-import ./possession { Possession, Transfer }
-import ./rehearsal { Kicked, rehearse }
+import ./possession { Kicked, Possession, Transfer }
+import ./rehearsal { rehearse }
 import ./running { is_run }
 import ./schedule { is_on_cue }
 import ./track { Track, place_at }

@@ -7,15 +7,28 @@ pub type RunSpeed = Int where 100 <= it <= 15_000
 pub data Waypoint { time: Time, point: Point }
 
 // The player moves steadily from each waypoint to the next, and stands at the last one.
-pub type Track { pub readonly top_speed: RunSpeed, pub readonly waypoints: List<Waypoint> }
+pub type Track {
+  pub readonly top_speed: RunSpeed,
+  pub readonly waypoints: List<Waypoint>,
+  // Where the leg to each waypoint was heading, which is farther on if it was cut short. Places are
+  // rounded along the whole leg, so a cut doesn't move the player by even a micrometer before it.
+  aims: List<Waypoint>,
+}
   claim @waypoints.size > 0 and @waypoints[0].time == 0
   claim every j in 0..@waypoints.size {
     every i in 0..j { @waypoints[i].time < @waypoints[j].time }
   }
   // Nobody runs faster than their listed speed.
   claim every i in 1..@waypoints.size { is_possible(@waypoints[i - 1], @waypoints[i], @top_speed) }
+  claim @aims.size == @waypoints.size
+    and every i in 1..@waypoints.size { is_on_the_way(@waypoints[i - 1], @waypoints[i], @aims[i]) }
 
-spec fn is_possible(from: Waypoint, to: Waypoint, speed: Int) -> Bool {
+spec fn is_on_the_way(from: Waypoint, to: Waypoint, aim: Waypoint) -> Bool {
+  from.time < to.time <= aim.time
+    and to.point == partway(from.point, aim.point, to.time - from.time, aim.time - from.time)
+}
+
+pub spec fn is_possible(from: Waypoint, to: Waypoint, speed: Int) -> Bool {
   from.time < to.time and is_within(from.point, to.point, speed * (to.time - from.time))
 }
 
@@ -24,7 +37,7 @@ pub spec fn place_at(track: Track, time: Int) -> Point {
   opaque
   ahead = track.waypoints.find_where(waypoint => waypoint.time > time) else return track.end().point
   if ahead == 0 { return track.waypoints[0].point }
-  (from, to) = (track.waypoints[ahead - 1], track.waypoints[ahead])
+  (from, to) = (track.waypoints[ahead - 1], track.aims[ahead])
   partway(from.point, to.point, time - from.time, to.time - from.time)
 }
 
@@ -59,13 +72,33 @@ pub fn Track.new(start: Point, top_speed: RunSpeed) -> Track {
   claim result.top_speed == top_speed
   claim result.end() == Waypoint { time: 0, point: start }
 
-  Track { top_speed, waypoints: [Waypoint { time: 0, point: start }] }
+  first = Waypoint { time: 0, point: start }
+  Track { top_speed, waypoints: [first], aims: [first] }
 }
 
 pub fn Track.end(self) -> Waypoint {
   claim @waypoints.last() == result
 
   @waypoints[@waypoints.size - 1]
+}
+
+// Moves steadily toward `aim`, but only until `until`.
+pub fn Track.head_for(edit self, aim: Waypoint, until: Time) {
+  spec from = (old self).end()
+
+  proved require @end().time < until <= aim.time and is_possible(@end(), aim, @top_speed)
+  claim agree_until(old self, self, from.time) and @end().time == until
+  claim every moment: Time {
+    if moment >= from.time {
+      place_at(self, moment)
+        == partway(from.point, aim.point, min(moment, until) - from.time, aim.time - from.time)
+    }
+  }
+
+  last = @end()
+  point = between(last.point, aim.point, until - last.time, aim.time - last.time)
+  @waypoints.push(Waypoint { time: until, point })
+  @aims.push(aim)
 }
 
 pub fn Track.stand_until(edit self, time: Time) {
@@ -75,7 +108,7 @@ pub fn Track.stand_until(edit self, time: Time) {
   claim every moment: Time { place_at(self, moment) == place_at(old self, moment) }
 
   last = @end()
-  if time > last.time { @waypoints.push(Waypoint { time, point: last.point }) }
+  if time > last.time { @head_for(Waypoint { time, point: last.point }, time) }
 }
 
 // The time is rounded up, so the player is never faster than `speed`.
@@ -95,7 +128,7 @@ pub fn Track.run_to(edit self, point: Point, speed: RunSpeed) {
   length = distance(last.point, point)
   duration = length.ceil_div(speed)
   proof is_within_longer(last.point, point, length, @top_speed * duration)
-  @waypoints.push(Waypoint { time: last.time + duration, point })
+  @head_for(Waypoint { time: last.time + duration, point }, last.time + duration)
 }
 
 pub fn Track.position(self, time: Time) -> Point {
@@ -103,7 +136,7 @@ pub fn Track.position(self, time: Time) -> Point {
 
   passed = @waypoints.partition_point(waypoint => waypoint.time <= time)
   from = @waypoints[passed - 1]
-  to = @waypoints.get(passed) else return from.point
+  to = @aims.get(passed) else return from.point
   between(from.point, to.point, time - from.time, to.time - from.time)
 }
 

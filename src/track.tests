@@ -36,3 +36,12 @@ test "no two moments are farther apart than the player can run" (
   moved = distance(track.position(time), track.position(Int(time) + later_by))
   expect moved <= speed * later_by + 3
 }
+
+test "cutting a leg short changes nothing before the cut" (x: u16, y: u16) {
+  aim = Waypoint { time: 100, point: Point { x, y } }
+  var whole = Track(spot(0, 0), 1000), cut = Track(spot(0, 0), 1000)
+  until = 1 + Int(x) % 100
+  whole.head_for(aim, 100)
+  cut.head_for(aim, until)
+  expect every time in 0..=100 { cut.position(time) == whole.position(min(time, until)) }
+}
