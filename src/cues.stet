@@ -2,7 +2,7 @@
 part circles, proofs/cues
 
 import graph { Graph }
-import ./play { ActionId, Event, Play, PlayerId, end_of, start_of }
+import ./play { ActionId, Event, Play, end_of, start_of }
 
 pub data Wait { action: ActionId, event: Event }
 
@@ -76,32 +76,24 @@ fn edges_of(waits: [List<Event>]) -> List<(Int, Int)> {
   edges
 }
 
-// Besides its cues, a run waits for the player's last run, and a pass for the last pass.
+// Besides its cues, an action waits for the one before it. A chase only has to have started.
 fn waits_of(play: Play) -> List<List<Event>> {
   claim are_the_waits(result, play)
 
   var waits = List<List<Event>>()
-  var last_runs = Map<PlayerId, ActionId>()
-  var last_pass: ActionId? = none
-  for id, action in play.actions {
+  for id, previous in play.previous_actions() {
     invariant waits.size == id and every done in 0..id {
       every event: Event { waits[done].has(event) == play.needs(start_of(done), event) }
     }
 
-    invariant last_pass == play.actions[..id].find_last_where(each => each.deed is :pass(_))
-    invariant every player: PlayerId {
-      last_runs.get(player) == play.actions[..id].find_last_where(
-        each => each.deed is :run(_) and each.player == player
-      )
+    var events = Set.of(play.actions[id].cues)
+    if previous is some(earlier) {
+      is_chase = play.actions[earlier].deed is :chase(_)
+      _ = events.add(if is_chase { start_of(earlier) } else { end_of(earlier) })
     }
 
-    previous = if action.deed is :run(_) { last_runs.get(action.player) } else { last_pass }
-    prove every earlier: ActionId { play.is_just_before(earlier, id) == (previous == earlier) }
-    var events = Set.of(action.cues)
-    if previous is some(earlier) { _ = events.add(end_of(earlier)) }
     prove every event: Event { events.keys().has(event) == play.needs(start_of(id), event) }
     waits.push(events.keys())
-    if action.deed is :run(_) { last_runs[action.player] = id } else { last_pass = id }
   }
 
   waits
@@ -128,8 +120,8 @@ pub fn Deadlock.explain(self, play: Play) -> Text {
 
 fn describe(play: Play, event: Event) -> Text {
   verb = match (play.actions[event.action].deed, event.phase) {
-    (:run(_), :start) => "start"
-    (:run(_), :end) => "end"
+    (:run(_) | :chase(_), :start) => "start"
+    (:run(_) | :chase(_), :end) => "end"
     (:pass(_), :start) => "be kicked"
     (:pass(_), :end) => "be received"
   }

@@ -35,6 +35,14 @@ test "every circle is named, even one through a player's own runs or a cue on it
       """
 }
 
+test "the line after a mark waits only for it to start, and a circle says so" {
+  expect explanation("mark Dev on Ben when Dev starts\nrun Dev to 30,20\npass Ana to Ben") == """
+    these cues wait on each other:
+      line 5: Dev's mark on Ben waits for Dev's run to start
+      line 6: Dev's run waits for Dev's mark on Ben to start
+    """
+}
+
 test "a receiver can set off on the kick of their own pass" {
   expect explanation("run Ben to 20,10 when Ana passes\npass Ana to Ben") == "none"
 }

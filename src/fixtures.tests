@@ -158,6 +158,13 @@ fn written_action(play: Play, action: Action) -> Text {
       "run {name} to {stops} speed {decimal(run.speed)}"
     }
     :pass(pass) => "pass {name} to {play.players[pass.receiver].name} kick {decimal(pass.kick)}"
+    :chase(chase) => {
+      limits = "gap {decimal(chase.gap / 1000)} speed {decimal(chase.speed)}"
+      match chase.target {
+        :player(marked) => "mark {name} on {play.players[marked].name} {limits}"
+        :ball => "press {name} {limits}"
+      }
+    }
   }
 
   cues = action.cues.map(cue => written_cue(play, cue)).join(" and ")
@@ -177,6 +184,7 @@ fn phrase_for(play: Play, action: Action, phase: Phase) -> Text {
     (:run(_), :end) => "{name} arrives"
     (:pass(_), :start) => "{name} passes"
     (:pass(pass), :end) => "{play.players[pass.receiver].name} receives"
+    (:chase(_), _) => "no cue names a mark or a press"
   }
 }
 
@@ -185,11 +193,15 @@ pub fn needs_of(play: Play, event: Event) -> List<Event> {
   if event.phase == :end { return [Event { ..event, phase: :start }] }
   action = play.actions[event.action]
   previous = play.actions[..event.action].find_last_where(other => match action.deed {
-    :run(_) => other.deed is :run(_) and other.player == action.player
+    :run(_) | :chase(_) => other.deed is not :pass(_) and other.player == action.player
     :pass(_) => other.deed is :pass(_)
   })
 
   var needs = copy action.cues
-  if previous is some(id) { needs.push(Event { action: id, phase: :end }) }
+  if previous is some(id) {
+    phase: Phase = if play.actions[id].deed is :chase(_) { :start } else { :end }
+    needs.push(Event { action: id, phase })
+  }
+
   needs
 }

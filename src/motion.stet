@@ -18,6 +18,12 @@ pub fn player_frames(track: Track) -> List<Frame> {
   track.waypoints.map(waypoint => Frame { time: waypoint.time, point: waypoint.point })
 }
 
+// A chase may go on after the play's `end`, and that part is left out.
+pub fn frames_until(track: Track, end: Time) -> List<Frame> {
+  route = track.route(0, min(end, track.end().time))
+  route.map(waypoint => Frame { time: waypoint.time, point: waypoint.point })
+}
+
 // The ball follows its holder's track, and then its own flight to the next holder.
 pub fn ball_frames(timeline: Timeline) -> List<Frame> {
   var frames = List<Frame>(), since = 0

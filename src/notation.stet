@@ -1,10 +1,14 @@
 // Reads a play from its text. README.md describes the notation.
 import unicode
-import ./geometry { Point }
+import ./geometry { Point, meter }
 import ./play {
-  Action, ActionId, Event, Pass, Play, Player, PlayerId, Run, Settings, Side, ordinal,
+  Action, ActionId, Chase, Event, Pass, Play, Player, PlayerId, Run, Settings, Side, Target,
+  ordinal,
 }
+import ./track { RunSpeed }
 import ./words { Line, Mistake, thousandths }
+
+const default_gap = 3 * meter / 2
 
 type Setting = title | pitch | kick | slowing | reaction | reach
 
@@ -34,7 +38,7 @@ pub fn parse(text: Str) -> Play {
     keyword = (line.peek() else continue).lower_ascii()
     match keyword {
       "player" | "defender" => players.push(line)
-      "run" | "pass" => actions.push(line)
+      "run" | "pass" | "mark" | "press" => actions.push(line)
       else => draft.read_setting(edit line, keyword)
     }
   }
@@ -51,7 +55,7 @@ pub fn parse(text: Str) -> Play {
 
 fn Draft.read_setting(edit self, edit line: Line, keyword: Str) {
   setting = Setting.from_name(keyword) else fail line.expected(
-    "player, defender, run, pass, {Setting.all.map(each => each.name).join(", ")} or #"
+    "player, defender, run, pass, {Setting.all.map(each => each.name).join(", ")}, mark, press or #"
   )
   if not @given.add(setting) { fail line.mistake("\"{keyword}\" is given twice") }
   line.keyword(keyword)
@@ -115,7 +119,13 @@ fn Draft.read_name(self, edit line: Line) -> PlayerId {
 }
 
 fn Draft.read_action(edit self, edit line: Line) {
-  var action = if line.eat("run") { @read_run(edit line) } else { @read_pass(edit line) }
+  var action = match line.word("an action").lower_ascii() {
+    "run" => @read_run(edit line)
+    "mark" => @read_chase(edit line, is_mark: true)
+    "press" => @read_chase(edit line, is_mark: false)
+    else => @read_pass(edit line)
+  }
+
   if line.eat("when") {
     @cues.push(@read_cue(edit line))
     while line.eat("and") { @cues.push(@read_cue(edit line)) }
@@ -128,15 +138,10 @@ fn Draft.read_action(edit self, edit line: Line) {
 
 fn Draft.read_run(edit self, edit line: Line) -> Action {
   player = @read_name(edit line)
-  runner = @players[player]
   line.keyword("to")
   var stops: List<Point> = [@read_spot(edit line)]
   while line.eat("then") { stops.push(@read_spot(edit line)) }
-  speed = if line.eat("speed") { line.amount(:run_speed) } else { runner.speed }
-  if speed > runner.speed {
-    fail line.mistake("{runner.name} can't run faster than {thousandths(runner.speed)} m/s")
-  }
-
+  speed = read_speed(edit line, @players[player])
   @run_counts.increment(player)
   Action {
     line: line.number,
@@ -146,8 +151,38 @@ fn Draft.read_run(edit self, edit line: Line) -> Action {
   }
 }
 
+fn read_speed(edit line: Line, runner: Player) -> RunSpeed {
+  speed = if line.eat("speed") { line.amount(:run_speed) } else { runner.speed }
+  if speed > runner.speed {
+    fail line.mistake("{runner.name} can't run faster than {thousandths(runner.speed)} m/s")
+  }
+
+  speed
+}
+
+fn Draft.read_chase(self, edit line: Line, is_mark: Bool) -> Action {
+  player = @read_name(edit line)
+  if @players[player].side == :attack {
+    fail line.mistake("{@players[player].name} is an attacker, and can't mark or press")
+  }
+
+  target: Target = if is_mark { :player(@read_marked(edit line)) } else { :ball }
+  gap = if line.eat("gap") { line.length(:gap) } else { default_gap }
+  speed = read_speed(edit line, @players[player])
+  Action { line: line.number, player, deed: :chase(Chase { target, gap, speed }), number: 0 }
+}
+
+fn Draft.read_marked(self, edit line: Line) -> PlayerId {
+  line.keyword("on")
+  id = @read_name(edit line)
+  if @players[id].side == :defense {
+    fail line.mistake("{@players[id].name} is a defender, and can't be marked")
+  }
+
+  id
+}
+
 fn Draft.read_pass(edit self, edit line: Line) -> Action {
-  line.keyword("pass")
   player = @read_attacker(edit line)
   passer = @players[player].name
   if @holder is some(holder) and holder != player {
@@ -194,6 +229,7 @@ fn Draft.events(self) -> Map<(PlayerId, Verb), List<Event>> {
     (first, last): ((PlayerId, Verb), (PlayerId, Verb)) = match action.deed {
       :run(_) => ((action.player, :starts), (action.player, :arrives))
       :pass(pass) => ((action.player, :passes), (pass.receiver, :receives))
+      :chase(_) => continue
     }
 
     events.get_or_insert(first, []).push(Event { action: id, phase: :start })

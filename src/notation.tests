@@ -63,6 +63,39 @@ test "a run can't be faster than its player" {
   expect complaint("run Ana to 1,1 speed 5.501") == "4: Ana can't run faster than 5.5 m/s"
 }
 
+test "marks and presses are read, and cues and numbers count runs alone" {
+  play = parse(
+    squad + """
+      MARK dev ON Ben
+      press Dev gap 0 speed 3 when Ana passes wait 2
+      run Dev to 1,1
+      pass Ana to Ben when Dev starts
+      """
+  )
+  expect play.actions[0].deed == :chase(Chase { target: :player(1), gap: 1_500_000, speed: 4000 })
+  expect play.actions[1].deed == :chase(Chase { target: :ball, gap: 0, speed: 3000 })
+  expect play.actions[1].cues == [Event { action: 3, phase: :start }]
+  expect play.actions[1].wait == 2000
+  expect play.actions[3].cues == [Event { action: 2, phase: :start }]
+  expect [0, 1, 2].map(id => play.name_of(id)) == ["Dev's mark on Ben", "Dev's press", "Dev's run"]
+  expect complaint("press Dev\npass Ana to Ben when Dev starts")
+    == "5: \"Dev starts\" never happens in this play"
+}
+
+test "only a defender marks or presses, and only an attacker is marked" {
+  expect complaint(each("mark Ana on Ben", "press Ana"))
+    == "4: Ana is an attacker, and can't mark or press"
+  expect complaint("mark Dev on Dev") == "4: Dev is a defender, and can't be marked"
+  expect complaint("mark Dev Ben") == "4: expected \"on\", but found \"Ben\""
+}
+
+test "a mark or a press has limits on its gap and speed" {
+  line = each("mark Dev on Ben", "press Dev")
+  expect complaint("{line} gap 20 speed 4\npass Ana to Ben") == "none"
+  expect complaint("{line} gap 20.001") == "4: expected a gap from 0 to 20 m, but found \"20.001\""
+  expect complaint("{line} speed 4.5") == "4: Dev can't run faster than 4 m/s"
+}
+
 test "other mistakes name their line" {
   expect complaint("") == "0: a play needs a pass, such as \"pass Ana to Ben\""
   expect complaint("pass Ana to Bo") == "4: no player is called Bo"

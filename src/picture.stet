@@ -22,7 +22,7 @@ const tallest_pitch = 560.0
 pub fn draw(play: Play, timeline: Timeline) -> Text {
   settings = play.settings
   scale = min(text_width / F64(settings.length), tallest_pitch / F64(settings.width))
-  stage = Stage { pixels_per_meter: scale * F64(meter), end: end_of(timeline) }
+  stage = Stage { pixels_per_meter: scale * F64(meter), end: end_of(play, timeline) }
   pitch_left = (page_width - stage.pixels(settings.length)) / 2.0
   legend_top = pitch_top + stage.pixels(settings.width) + margin
   chart_top = legend_top + 26.0
@@ -51,9 +51,14 @@ pub fn draw(play: Play, timeline: Timeline) -> Text {
   page.xml()
 }
 
-// The animation lasts until everything has stopped, even the ghost of an unreachable pass.
-fn end_of(timeline: Timeline) -> Time {
-  var end = timeline.times.values().max() else panic("a play's first pass is always tried")
+// The animation lasts until every run and pass is over, even the ghost of an unreachable pass. It
+// doesn't wait for a mark or a press.
+fn end_of(play: Play, timeline: Timeline) -> Time {
+  var end = 0
+  for event, time in timeline.times {
+    if play.actions[event.action].deed is not :chase(_) { end = max(end, time) }
+  }
+
   if timeline.attempts.last()?.verdict is some(:unreachable(kick, _)) {
     end = max(end, kick.time + kick.rolling_time())
   }

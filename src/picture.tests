@@ -132,6 +132,14 @@ test "the ghost of an unreachable pass rolls until it stops, and the ball stays 
   expect ball.contains("values='0,220;0,220;0,220'")
 }
 
+test "a mark or a press never makes the play longer" {
+  // Dev is still on the way when the pass arrives, at 2 s.
+  svg = drawn("reaction 5\nmark Dev on Ben\npress Dev wait {each(0, 2, 60)}\npass Ana to Ben")
+  dev = only_line(svg, "y='-17'>Dev<")
+  expect attribute(dev, "dur") == "4300ms"
+  expect shown_at(dev, 1900) != shown_at(dev, 2000) and shown_at(dev, 2001) == shown_at(dev, 3000)
+}
+
 test "the picture says what the report says" {
   svg = drawn("run Ben to 40,10\npass Ana to Ben\npass Ben to Cal")
   expect svg.contains(">pass 1 (Ana to Ben): UNREACHABLE<")

@@ -1,7 +1,7 @@
 // Draws the pitch, and the players and ball on it. The origin is its top left corner.
 import markup
 import ./geometry { meter }
-import ./motion { Frame, Stage, ball_frames, player_frames, px }
+import ./motion { Frame, Stage, ball_frames, frames_until, px }
 import ./play { Play, Settings }
 import ./timeline { Timeline }
 
@@ -43,7 +43,7 @@ pub fn players_and_ball(stage: Stage, play: Play, timeline: Timeline) -> Html {
     body: Html = """
       <circle class='body {player.side.name}' r='11'/><text class='name' y='-17'>{player.name}</text>
       """
-    pieces.push(piece(stage, player_frames(timeline.tracks[id]), body))
+    pieces.push(piece(stage, frames_until(timeline.tracks[id], stage.end), body))
   }
 
   pieces.push(piece(stage, ball_frames(timeline), ball))

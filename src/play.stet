@@ -30,9 +30,9 @@ pub type Gap = Int where 0 <= it <= 20 * meter
 // A mark or a press.
 pub data Chase { target: Target, gap: Gap, speed: RunSpeed }
 
-pub type Deed = run(Run) | pass(Pass)
+pub type Deed = run(Run) | pass(Pass) | chase(Chase)
 
-// A pass starts when it's kicked, and ends when it's received.
+// A pass starts when it's kicked, and ends when it's received. A chase has no end to wait for.
 pub type Phase = start | end
 pub data Event { action: ActionId, phase: Phase }
 
@@ -48,12 +48,12 @@ pub fn end_of(action: ActionId) -> Event {
   Event { action, phase: :end }
 }
 
-// An action starts `wait` after its cues, and the action before it, have all happened.
+// An action starts `wait` after its cues have happened and the action before it has handed over.
 pub data Action {
   line: Int,
   player: PlayerId,
   deed: Deed,
-  number: Int,  // Counts from 1, among the player's runs or among all the passes.
+  number: Int,  // Counts from 1, among the player's runs or among all the passes. A chase has 0.
   cues: List<Event> = [],
   wait: Time = 0,
 }
@@ -83,16 +83,20 @@ pub fn Play.name_of(self, id: ActionId) -> Text {
     :run(_) if action.number == 1 => "{player}'s run"
     :run(_) => "{player}'s {ordinal(action.number)} run"
     :pass(pass) => "pass {action.number} ({player} to {@players[pass.receiver].name})"
+    :chase(chase) => match chase.target {
+      :player(marked) => "{player}'s mark on {@players[marked].name}"
+      :ball => "{player}'s press"
+    }
   }
 }
 
-pub fn Play.is_reception(self, event: Event) -> Bool {
-  event.phase == :end and @actions.get(event.action)?.deed is some(:pass(_))
-}
-
-// Passes take turns with each other, and so do one player's runs.
+// Passes take turns with each other, and so do one player's runs, marks and presses.
 pub spec fn take_turns(a: Action, b: Action) -> Bool {
-  if a.deed is :pass(_) { b.deed is :pass(_) } else { b.deed is :run(_) and a.player == b.player }
+  if a.deed is :pass(_) {
+    b.deed is :pass(_)
+  } else {
+    b.deed is not :pass(_) and a.player == b.player
+  }
 }
 
 pub spec fn Play.is_just_before(self, earlier: Int, id: Int) -> Bool {
@@ -101,13 +105,52 @@ pub spec fn Play.is_just_before(self, earlier: Int, id: Int) -> Bool {
     and every other in earlier + 1..id { not take_turns(@actions[other], @actions[id]) }
 }
 
+// For each action, the one whose turn comes just before its own.
+pub fn Play.previous_actions(self) -> List<ActionId?> {
+  claim are_the_previous(result, self)
+
+  var previous = List<ActionId?>()
+  var last_moves = Map<PlayerId, ActionId>()
+  var last_pass: ActionId? = none
+  for id, action in @actions {
+    invariant previous.size == id and every done in 0..id {
+      every earlier: ActionId {
+        @is_just_before(earlier, done) == (previous[done] == earlier)
+      }
+    }
+
+    invariant last_pass == @actions[..id].find_last_where(each => each.deed is :pass(_))
+    invariant every player: PlayerId {
+      last_moves.get(player) == @actions[..id].find_last_where(
+        each => each.deed is not :pass(_) and each.player == player
+      )
+    }
+
+    last = if action.deed is :pass(_) { last_pass } else { last_moves.get(action.player) }
+    prove every earlier: ActionId { @is_just_before(earlier, id) == (last == earlier) }
+    previous.push(last)
+    if action.deed is :pass(_) { last_pass = id } else { last_moves[action.player] = id }
+  }
+
+  previous
+}
+
+pub spec fn are_the_previous(previous: [ActionId?], play: Play) -> Bool {
+  previous.size == play.actions.size and every id in 0..previous.size {
+    every earlier: ActionId {
+      play.is_just_before(earlier, id) == (previous[id] == earlier)
+    }
+  }
+}
+
 // `event` has to wait for `needed`. An action's end waits for its start, and its start waits for
-// its cues and for the end of the action before it.
+// its cues and for the action before it to end, or just to start if that's a mark or a press.
 pub spec fn Play.needs(self, event: Event, needed: Event) -> Bool {
   opaque
   event.action < @actions.size and match event.phase {
     :start => @actions[event.action].cues.has(needed)
-      or (needed.phase == :end and @is_just_before(needed.action, event.action))
+      or (@is_just_before(needed.action, event.action)
+        and (needed.phase == :start) == (@actions[needed.action].deed is :chase(_)))
     :end => needed == start_of(event.action)
   }
 }

@@ -20,6 +20,9 @@ pub data Timeline {
   ball: Possession,
   attempts: List<Attempt>,  // In order. Only the last can be unreachable.
   times: Map<Event, Time>,  // It lacks the events that an unreachable pass prevents.
+  // For each chase that starts, when its defender's next line does, or else when it stops
+  // mattering.
+  chase_ends: Map<ActionId, Time>,
 }
 
 pub fn resolve(play: Play) -> Timeline {
@@ -48,12 +51,18 @@ pub fn resolve(play: Play) -> Timeline {
 
   played = rehearse(play, cues.checked_waits(play))
   attempts = played.kicks.map(kicked => judged(play, played.tracks, kicked))
-  Timeline { tracks: played.tracks, ball: played.ball, attempts, times: played.schedule.times }
+  Timeline {
+    tracks: played.tracks,
+    ball: played.ball,
+    attempts,
+    times: played.schedule.times,
+    chase_ends: played.chase_ends,
+  }
 }
 
 // When the action starts and ends, if it does.
 pub fn Timeline.span(self, action: ActionId) -> (Time?, Time?) {
-  (@times.get(start_of(action)), @times.get(end_of(action)))
+  (@times.get(start_of(action)), @times.get(end_of(action)) else @chase_ends.get(action))
 }
 
 fn judged(play: Play, tracks: [Track], kicked: Kicked) -> Attempt {

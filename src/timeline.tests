@@ -51,6 +51,58 @@ test "after an unreachable pass the passer keeps the ball, and what waits for it
   expect timeline.span(4) == (30_000, 31_000)
 }
 
+test "the next line ends a mark in mid-step, and runs from where it left the defender" {
+  timeline = resolved("""
+    defender Eli at 36,10 speed 4
+    mark Eli on Ben speed 3
+    run Eli to 37,10 wait 2.05
+    pass Ana to Ben when Eli arrives
+    """)
+  expect timeline.span(0) == (0, 2050) and timeline.span(1) == (2050, 3838)
+  expect timeline.tracks[4].position(2050) == Point { x: 29_850_000, y: 10_000_000 }
+  expect timeline.span(2) == (3838, 5838)
+}
+
+test "a run after a mark allows for what the marker saw, though it waits for none of it" {
+  // Ben receives at 2 s and drags Eli 8 m, so Eli's run back takes 2 s.
+  timeline = resolved("""
+    defender Eli at 16,10 speed 4
+    mark Eli on Ben gap 0
+    run Eli to 16,10 wait 10
+    pass Ana to Ben
+    run Ben to 24,10 when Ben receives
+    """)
+  expect timeline.span(1) == (10_000, 12_000)
+}
+
+test "a mark goes on if the next line never starts, and a presser follows an unreachable pass" {
+  timeline = resolved("""
+    defender Eli at 10,10 speed 4
+    defender Fay at 10,10 speed 4
+    mark Eli on Ana
+    run Eli to 1,1 when Ben receives
+    press Fay gap 1
+    pass Ana to Ben kick 6 wait 1
+    run Cal to 16,1 wait 9
+    """)
+  expect timeline.tracks[4].position(9000) == Point { x: 1_500_000, y: 10_000_000 }
+  expect timeline.tracks[5].position(9000) == spot(15, 10)
+}
+
+test "advice allows for a marker who's still moving after the play's own ball has stopped" {
+  // The ball stops after 0.5 s, when Eli is 10 m from Ben. By 1.5 s they're beside him.
+  play = notation.parse(
+    team + """
+      reaction 5
+      defender Eli at 16,25 speed 10
+      mark Eli on Ben gap 0
+      pass Ana to Ben kick 1
+      """
+  )
+  timeline = resolve(play)
+  expect timeline.attempts[0].advice == 12_500 and expect_advice_works(play, timeline) == 1
+}
+
 test "everyone goes just when their cues say" (sketch: Sketch) {
   play = sketch.play()
   timeline = resolve(play) catch _ { return }  // cues.tests checks which plays are refused.

@@ -16,6 +16,7 @@ pub table Quantity | noun: Str             | low: Int | high: Int | unit: Str {
   slowing          | "the ball's slowing"  | 100      | 20_000    | "m/s²"
   reaction         | "a reaction time"     | 0        | 5000      | "s"
   reach            | "a reach"             | 0        | 5000      | "m"
+  gap              | "a gap"               | 0        | 20_000    | "m"
   wait             | "a wait"              | 0        | 600_000   | "s"
 }
 
