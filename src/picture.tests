@@ -145,6 +145,8 @@ test "the picture says what the report says" {
   expect svg.contains(">pass 1 (Ana to Ben): UNREACHABLE<")
   expect svg.contains("11.0 m short of Ben. Ana keeps the ball.")
   expect svg.contains(">Not played: pass 2 (Ben to Cal).<")
+  expect drawn("defender Eli at 19,10 speed 4\nmark Eli on Ben\npass Ana to Ben")
+    .contains("at 16.0,10.0. Eli is 1.5 m from Ben as it arrives.")
 }
 
 // How many centimeters a place in the picture is from a point. The pitch is 22 pixels to the meter.

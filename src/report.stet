@@ -14,6 +14,11 @@ fn place(point: Point) -> Text { "{meters(point.x)},{meters(point.y)}" }
 // Rounds up, so that a miss never reads as 0.
 fn shortfall(length: Int) -> Text { "{meters(length.round_up(meter / 10))} m short" }
 
+// Rounds a half up, where a float would take 1.45 down.
+fn nearest_tenth(length: Int) -> Text {
+  meters((length + meter / 20) / (meter / 10) * (meter / 10))
+}
+
 table label(rating: Rating) -> Str {
   :safe        => "safe"
   :risky       => "RISKY"
@@ -26,10 +31,16 @@ pub fn headline(play: Play, attempt: Attempt) -> Text {
 
 // Returns a sentence for each thing that's worth knowing about the pass.
 pub fn details(play: Play, attempt: Attempt) -> List<Text> {
+  receiver = play.players[attempt.pass.receiver].name
   var sentences = List<Text>()
   if attempt.verdict.flight() is some(flight) {
     kicked = "Kicked at {seconds(flight.kick.time)} from {place(flight.kick.from)}"
     sentences.push("{kicked}, and received at {seconds(flight.arrival())} at {place(flight.to)}.")
+  }
+
+  for escort in attempt.escorts {
+    name = play.players[escort.defender].name
+    sentences.push("{name} is {nearest_tenth(escort.distance)} m from {receiver} as it arrives.")
   }
 
   match attempt.verdict {
@@ -44,7 +55,6 @@ pub fn details(play: Play, attempt: Attempt) -> List<Text> {
     }
     :unreachable(kick, receiver_at) => {
       passer = play.players[play.actions[attempt.action].player].name
-      receiver = play.players[attempt.pass.receiver].name
       short = shortfall(distance(kick.from, receiver_at) - kick.range())
       stop = "the ball would stop after {meters(kick.range())} m"
       sentences.push("Kicked at {seconds(kick.time)}, {stop}, {short} of {receiver}.")
@@ -59,7 +69,7 @@ pub fn details(play: Play, attempt: Attempt) -> List<Text> {
   sentences
 }
 
-// Names the runs and passes that an unreachable pass prevents.
+// Names the actions that an unreachable pass prevents.
 pub fn not_played(play: Play, timeline: Timeline) -> List<Text> {
   var names = List<Text>()
   for action in 0..play.actions.size {

@@ -44,4 +44,29 @@ test "an unreachable pass says how short it falls, and what it prevents" {
       """
 }
 
+fn escort_lines(lines: Str) -> List<Text> {
+  summary_of(lines)
+    .lines()
+    .filter(line => line.ends_with("arrives."))
+    .map(line => Text(line.trim()))
+}
+
+test "a defender is named if they mark the receiver or press in the flight's last millisecond" {
+  // The pass arrives at 2 s.
+  eli = "defender Eli at 16,13 speed 4\npass Ana to Ben\n"
+  named: List<Text> = ["Eli is 3.0 m from Ben as it arrives."]
+  chase = each("mark Eli on Ben gap 20", "press Eli gap 20")
+  expect escort_lines("{eli}{chase} wait 1.999") == named
+  expect escort_lines("{eli}{chase} wait 2") == []
+  expect escort_lines("{eli}{chase}\nrun Eli to 1,1 wait 2") == named
+  expect escort_lines("{eli}{chase}\nrun Eli to 1,1 wait 1.999") == []
+  expect escort_lines("{eli}{chase}\n{chase} wait {each("0", "1.999", "2")}") == named
+}
+
+test "nobody is named for marking someone else, or for a pass that doesn't arrive" {
+  expect escort_lines("mark Dev on {each("Ana", "Cal")}\npass Ana to Ben") == []
+  expect escort_lines("press Dev\npass Ana to Ben kick 5") == []
+}
+
+expect [0, 1_449_999, 1_450_000].map(length => nearest_tenth(length)) == ["0.0", "1.4", "1.5"]
 expect shortfall(1) == "0.1 m short"

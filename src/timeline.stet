@@ -3,6 +3,7 @@ part promises
 
 import ./ball { KickSpeed }
 import ./cues { has_no_circle, names_the_circles }
+import ./escorts { Escort, escorts_of }
 import ./geometry { Time }
 import ./play { ActionId, Event, Pass, Play, PlayerId, end_of, start_of }
 import ./possession { Kicked, Possession, Transfer }
@@ -13,7 +14,13 @@ import ./track { Track, place_at }
 import ./verdict { Verdict, is_best_advice, is_fair, judge, safer_kick }
 
 // `advice` is a kick that would make a flagged pass safe.
-pub data Attempt { action: ActionId, pass: Pass, verdict: Verdict, advice: KickSpeed? }
+pub data Attempt {
+  action: ActionId,
+  pass: Pass,
+  verdict: Verdict,
+  advice: KickSpeed?,
+  escorts: List<Escort>,
+}
 
 pub data Timeline {
   tracks: List<Track>,  // One for each player.
@@ -50,7 +57,11 @@ pub fn resolve(play: Play) -> Timeline {
   claim if fails deadlock { names_the_circles(deadlock, play) }
 
   played = rehearse(play, cues.checked_waits(play))
-  attempts = played.kicks.map(kicked => judged(play, played.tracks, kicked))
+  escorts = escorts_of(play, played)
+  attempts = List.filled_by(
+    played.kicks.size,
+    at => judged(play, played.tracks, played.kicks[at], escorts[at]),
+  )
   Timeline {
     tracks: played.tracks,
     ball: played.ball,
@@ -65,9 +76,9 @@ pub fn Timeline.span(self, action: ActionId) -> (Time?, Time?) {
   (@times.get(start_of(action)), @times.get(end_of(action)) else @chase_ends.get(action))
 }
 
-fn judged(play: Play, tracks: [Track], kicked: Kicked) -> Attempt {
+fn judged(play: Play, tracks: [Track], kicked: Kicked, escorts: [Escort]) -> Attempt {
   Kicked { action, pass, kick } = kicked
   verdict = judge(play, tracks, kick, pass.receiver)
   advice = if verdict is :safe(_, _) { none } else { safer_kick(play, tracks, kick, pass.receiver) }
-  Attempt { action, pass, verdict, advice }
+  Attempt { action, pass, verdict, advice, escorts }
 }
