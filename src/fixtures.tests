@@ -3,7 +3,9 @@ import random
 import ./ball { Slowing }
 import ./geometry { Point, meter }
 import ./notation
-import ./play { Action, Deed, Event, Pass, Phase, Play, Player, Run, Settings, ordinal }
+import ./play {
+  Action, Chase, Deed, Event, Pass, Phase, Play, Player, Run, Settings, Target, ordinal,
+}
 import ./threat { Reaction }
 
 // A point in whole meters.
@@ -26,7 +28,10 @@ pub data Step {
   pace: u8,
   cues: [(u8, Phase)?; 2],
   wait: u8,
+  chase: u8? = none,  // It chooses a target, and makes what would be a run a mark or a press.
 }
+
+fn Step.is_chase(self) -> Bool { not @is_pass and @chase is not none }
 
 fn spot_from(bytes: (u8, u8)) -> Point { spot(bytes.0 % 31, bytes.1 % 21) }
 
@@ -48,23 +53,35 @@ pub fn generated_play(starts: [(u8, u8); 5], steps: [Step], may_look_ahead: Bool
     choices = if may_look_ahead { steps.size } else { id }
     var cues = List<Event>()
     for cue in step.cues {
-      if choices > 0 and cue is some((action, phase)) {
+      if choices > 0 and cue is some((action, phase)) and not steps[action % choices].is_chase() {
         cues.push(Event { action: action % choices, phase })
       }
     }
 
-    player = if step.is_pass { holder } else { Int(step.player) % 5 }
+    mover = if step.is_chase() { 3 + Int(step.player) % 2 } else { Int(step.player) % 5 }
+    player = if step.is_pass { holder } else { mover }
+    speed = play.players[player].speed - 7 * Int(step.pace)
     deed: Deed = if step.is_pass {
       holder = (holder + 1 + Int(step.player) % 2) % 3
       pass_count += 1
       :pass(Pass { receiver: holder, kick: 16_000 - 40 * Int(step.pace) })
+    } else if step.chase is some(choice) {
+      target: Target = if choice % 5 < 3 { :player(choice % 5) } else { :ball }
+      :chase(Chase { target, gap: Int(step.stops[0].0) % 16 * meter / 4, speed })
     } else {
       run_counts[player] += 1
       stops = step.stops.map(stop => spot_from(stop))
-      :run(Run { stops, speed: play.players[player].speed - 7 * Int(step.pace) })
+      :run(Run { stops, speed })
     }
 
-    number = if step.is_pass { pass_count } else { run_counts[player] }
+    number = if step.is_pass {
+      pass_count
+    } else if step.is_chase() {
+      0
+    } else {
+      run_counts[player]
+    }
+
     play.actions.push(Action { line: id + 1, player, deed, number, cues, wait: 7 * Int(step.wait) })
   }
 
@@ -95,6 +112,17 @@ pub fn seeded_sketch(seed: Int) -> Sketch {
     reaction: rng.below(1500),
     reach: if rng.below(4) == 0 { 0 } else { rng.below(1500) },
   }
+}
+
+// The same, with marks and presses among its steps.
+pub fn chasing_sketch(seed: Int) -> Sketch {
+  var sketch = seeded_sketch(seed), rng = random.new(u64(seed + 1_000_000))
+  for _ in 0..4 {
+    step = Step { ..seeded_step(edit rng), is_pass: false, chase: byte(edit rng) }
+    sketch.steps.insert(rng.below(sketch.steps.size + 1), step)
+  }
+
+  sketch
 }
 
 fn byte(edit rng: random.Rng) -> u8 { u8(rng.below(256)) }

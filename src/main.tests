@@ -133,6 +133,9 @@ test "a play with every number at one of its limits is drawn" {
     defender Dev at 0,{side} speed {speed}
     run Ben to 0,{side} then {side},0
     run Dev to {side},0 when Ben receives wait 600
+    defender Eli at {side},0 speed {speed}
+    mark Eli on Ben gap 0
+    press Eli gap 20 wait 600
     pass Ana to Ben
     pass Ben to Ana when Ben arrives wait 600
     """)

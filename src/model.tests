@@ -1,8 +1,9 @@
 // Checks whole plays against README.md's words, worked out again in floats. It takes each action's
-// start from the timeline, and uses none of the code for tracks, the ball or verdicts.
-import ./fixtures { Sketch, seeded_sketch }
+// start from the timeline, and uses none of the code for tracks, the ball or verdicts. A chase is
+// checked a step at a time, from the program's places, so that roundings don't add up.
+import ./fixtures { Sketch, chasing_sketch, seeded_sketch }
 import ./geometry { Point }
-import ./play { Play, PlayerId }
+import ./play { ActionId, Chase, Play, PlayerId }
 import ./timeline { Attempt, Timeline, resolve }
 import ./verdict { Rating, Threat }
 
@@ -35,23 +36,86 @@ fn runner(play: Play, timeline: Timeline, player: PlayerId) -> Runner {
         start += duration
       }
     }
+
+    if action.player == player and action.deed is :chase(chase) {
+      legs.append(steps(play, timeline, id, chase))
+      at = legs.last()?.to else home
+    }
   }
 
   Runner { home, legs }
 }
 
-fn Runner.at(self, time: F64) -> Place {
-  var at = @home
-  for leg in @legs {
-    if time <= leg.start { break }
-    if time < leg.start + leg.duration {
-      return at.toward(leg.to, (time - leg.start) / leg.duration)
-    }
+// When a chase starts and ends, if it starts.
+fn spell(play: Play, timeline: Timeline, id: ActionId) -> (Int, Int)? {
+  start = try timeline.span(id).0
+  next = play.actions[id + 1..].find_where(action => action.player == play.actions[id].player)
+  if next is some(after) and timeline.span(id + 1 + after).0 is some(end) { return (start, end) }
 
-    at = leg.to
+  // It goes on at least until the play is over, and every kick has been reacted to.
+  end = timeline.span(id).1 else panic("a chase that starts has an end")
+  expect timeline.times.all((_, time) => time <= end)
+  for attempt in timeline.attempts {
+    kicked = timeline.span(attempt.action).0 else panic("an attempt has a start")
+    expect kicked + play.settings.defending.reaction <= end
+    if attempt.verdict is :unreachable(kick, _) { expect kicked + kick.rolling_time() <= end }
   }
 
-  at
+  (start, end)
+}
+
+fn pressed(play: Play, timeline: Timeline, time: Int) -> PlayerId {
+  var target: PlayerId? = none
+  for id, action in play.actions {
+    :pass(pass) = action.deed else continue
+    if target is none { target = action.player }
+    if timeline.span(id).0 is some(kicked) and kicked <= time { target = pass.receiver }
+  }
+
+  target else panic("every play has a pass")
+}
+
+fn steps(play: Play, timeline: Timeline, id: ActionId, chase: Chase) -> List<Leg> {
+  (start, end) = spell(play, timeline, id) else return []
+  track = timeline.tracks[play.actions[id].player]
+  var legs = List<Leg>()
+  for time in start..end by 100 {
+    earlier = time - play.settings.defending.reaction
+    target = if chase.target is :player(marked) { marked } else { pressed(play, timeline, earlier) }
+    seen = place(timeline.tracks[target].position(max(earlier, 0)))
+    duration = min(100, end - time)
+    (from, to) = (place(track.position(time)), place(track.position(time + duration)))
+    length = min(from.gap(seen) - F64(chase.gap), 100.0 * F64(chase.speed)) * F64(duration) / 100.0
+    if length > 0.0 {
+      expect to.gap(from.toward(seen, length / from.gap(seen))) < rounding
+    } else {
+      expect to == from
+    }
+
+    legs.push(Leg { start: F64(time), duration: F64(duration), to })
+  }
+
+  legs
+}
+
+// The defenders who are pressing, or marking `receiver`, in the millisecond before `arrival`.
+fn escorts(play: Play, timeline: Timeline, receiver: PlayerId, arrival: Int) -> List<PlayerId> {
+  var found = List<PlayerId>()
+  for id, action in play.actions {
+    :chase(chase) = action.deed else continue
+    (start, end) = spell(play, timeline, id) else continue
+    is_on_receiver = chase.target == :ball or chase.target == :player(receiver)
+    if is_on_receiver and start <= arrival - 1 < end { found.push(action.player) }
+  }
+
+  found.sorted()
+}
+
+fn Runner.at(self, time: F64) -> Place {
+  begun = @legs.partition_point(leg => leg.start < time)
+  leg = @legs[..begun].last() else return @home
+  if time >= leg.start + leg.duration { return leg.to }
+  (@legs[..begun - 1].last()?.to else @home).toward(leg.to, (time - leg.start) / leg.duration)
 }
 
 data Ball { from: Place, time: F64, speed: F64, slowing: F64 }
@@ -95,7 +159,7 @@ fn expect_pass(play: Play, timeline: Timeline, runners: [Runner], attempt: Attem
   receiver = runners[pass.receiver]
   flight = attempt.verdict.flight() else {
     stop = (ball.speed / ball.slowing).floor().to_int() else panic("it's finite")
-    expect received is none
+    expect received is none and attempt.escorts.is_empty()
     expect every elapsed in 1..=stop { ball.spare(receiver, elapsed) < rounding }
     return
   }
@@ -107,6 +171,13 @@ fn expect_pass(play: Play, timeline: Timeline, runners: [Runner], attempt: Attem
   target = receiver.at(F64(kicked + flight.duration))
   expect place(flight.kick.from).gap(ball.from) < rounding
   expect place(flight.to).gap(target) < rounding
+
+  expect attempt.escorts.map(escort => escort.defender)
+    == escorts(play, timeline, pass.receiver, flight.arrival())
+  for escort in attempt.escorts {
+    away = runners[escort.defender].at(F64(flight.arrival())).gap(target)
+    expect (F64(escort.distance) - away).abs() < rounding
+  }
 
   threats: List<Threat> = if attempt.verdict is :risky(_, named) { named } else { [] }
   expect threats.map(threat => threat.chance.elapsed).is_sorted()
@@ -178,4 +249,17 @@ test "plays that use the whole pitch agree with the model, whatever their verdic
   }
 
   expect Rating.all.all(rating => (ratings.get(rating) else 0) >= 25)
+}
+
+test "plays with marks and presses agree with the model, whatever their verdicts" {
+  var ratings = Map<Rating, Int>(), escorted = 0
+  for seed in 0..150 {
+    play = chasing_sketch(seed).play()
+    timeline = resolve(play)
+    expect_agreement(play, timeline)
+    for attempt in timeline.attempts { ratings.increment(attempt.verdict.rating()) }
+    escorted += timeline.attempts.count(attempt => not attempt.escorts.is_empty())
+  }
+
+  expect Rating.all.all(rating => (ratings.get(rating) else 0) >= 25) and escorted >= 50
 }

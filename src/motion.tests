@@ -25,7 +25,7 @@ test "the animation shows each player and the ball where they are" (sketch: Sket
   }
 
   ball = stage.moving(ball_frames(timeline))
-  players = timeline.tracks.map(track => stage.moving(player_frames(track)))
+  players = timeline.tracks.map(track => stage.moving(frames_until(track, stage.end)))
   for step in 0..=12 {
     time = stage.end * step / 12
     for id, track in timeline.tracks {

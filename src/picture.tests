@@ -1,5 +1,5 @@
 import ./browser { attribute, numbers, shown_at }
-import ./fixtures { Sketch, seeded_sketch, team }
+import ./fixtures { Sketch, chasing_sketch, seeded_sketch, team }
 import ./geometry { Point, between }
 import ./notation
 import ./play { ordinal }
@@ -160,7 +160,8 @@ fn only_line(svg: Str, with_text: Str) -> Text {
 }
 
 test "the finished picture has each named player and the ball in place at every event" {
-  play = seeded_sketch(each(0..40)).play()
+  seed = each(0..40)
+  play = each(seeded_sketch(seed), chasing_sketch(seed)).play()
   timeline = resolve(play)
   svg = draw(play, timeline)
   ball = only_line(svg, "class='ball' r='7'/><path")
@@ -168,7 +169,9 @@ test "the finished picture has each named player and the ball in place at every 
     piece = only_line(svg, "y='-17'>{player.name}<")
     expect piece.contains("class='body {player.side.name}'")
     expect attribute(piece, "dur") == attribute(ball, "dur")
-    for _, time in timeline.times {
+    for event, time in timeline.times {
+      // A chase may start when the play is over.
+      if play.actions[event.action].deed is :chase(_) { continue }
       expect gap(shown_at(piece, time), timeline.tracks[id].position(time)) < 0.1
     }
   }

@@ -1,8 +1,9 @@
 import ./ball { Kick }
-import ./fixtures { Sketch, needs_of, seeded_sketch, spot, team }
+import ./fixtures { Sketch, chasing_sketch, needs_of, seeded_sketch, spot, team }
 import ./geometry { Point, distance }
 import ./notation
 import ./possession { Transfer }
+import ./words { thousandths }
 
 // With a kick of 10, the ball rolls 10 t - t² meters in t seconds.
 fn resolved(lines: Str) -> Timeline { resolve(notation.parse("{team}kick 10\n{lines}")) }
@@ -167,6 +168,47 @@ test "the advice works in plays that use the whole pitch" {
   }
 
   expect taken >= 50
+}
+
+test "the advice works in plays with marks and presses" {
+  var taken = 0
+  for seed in 0..150 {
+    play = chasing_sketch(seed).play()
+    taken += expect_advice_works(play, resolve(play))
+  }
+
+  expect taken >= 50
+}
+
+test "a defender who marks or presses never jumps or beats that line's speed" {
+  play = chasing_sketch(each(0..40)).play()
+  timeline = resolve(play)
+  for id, action in play.actions {
+    :chase(chase) = action.deed else continue
+    (some(start), some(end)) = timeline.span(id) else continue
+    track = timeline.tracks[action.player]
+
+    // Positions between waypoints are rounded to the micrometer.
+    expect every time in start..end {
+      distance(track.position(time), track.position(time + 1)) <= chase.speed + 2
+    }
+  }
+}
+
+test "nobody follows a run or a pass before they could have reacted to it" (
+  reaction: u8,
+  start: u8,
+  change: u8,
+) {
+  (delay, time) = (13 * Int(reaction), 7 * Int(change))
+  chase = "{each("mark Dev on Ana", "press Dev")} wait {thousandths(3 * Int(start))}"
+  lines = "reaction {thousandths(delay)}\n{chase}\n"
+  (calm, wait) = ("pass Ana to Ben wait 9", "wait {thousandths(time)}")
+  changed = resolved(lines + each("run Ana to 0,25 {wait}\n{calm}", "pass Ana to Ben {wait}"))
+  unchanged = resolved(lines + calm)
+  expect every moment in 0..=time + delay {
+    changed.tracks[3].position(moment) == unchanged.tracks[3].position(moment)
+  }
 }
 
 test "no kick is advised when a defender is right in the way" {
