@@ -132,6 +132,19 @@ pub fn best_chance(defender: Track, flight: Flight, defending: Defending) -> Cha
   best
 }
 
+const glance_interval = 50
+
+// A quick look, back from the end of the flight. It finds most chances, but may miss a brief one.
+pub fn plainly_intercepts(defender: Track, flight: Flight, defending: Defending) -> Bool {
+  claim if result { not never_touches(defender, flight, defending) }
+
+  for early in 0..flight.duration by glance_interval {
+    if chance_at(defender, flight, defending, flight.duration - early).intercepts() { return true }
+  }
+
+  false
+}
+
 // Even with no reach, a defender who can put themselves where the ball is can touch it.
 pub proof fn a_body_in_the_way_counts(
   defender: Track,

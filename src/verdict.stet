@@ -4,7 +4,9 @@ part proofs/verdict
 import ./ball { Flight, Kick, KickSpeed, falls_short, is_aimed }
 import ./geometry { Point }
 import ./play { Play, PlayerId }
-import ./threat { Chance, best_chance, is_first_touch, keeps_off_by, margin, never_touches }
+import ./threat {
+  Chance, best_chance, is_first_touch, keeps_off_by, margin, never_touches, plainly_intercepts,
+}
 import ./track { Track, place_at }
 
 pub data Threat { defender: PlayerId, chance: Chance }
@@ -197,10 +199,27 @@ pub fn safer_kick(play: Play, tracks: [Track], kick: Kick, receiver: PlayerId) -
   claim is_best_advice(result, kick, play, tracks, receiver)
 
   for speed in (kick.speed + 1).round_up(advice_step)..=hardest_advice by advice_step {
-    verdict = judge(play, tracks, Kick { ..kick, speed }, receiver)
+    harder = Kick { ..kick, speed }
+    if is_plainly_unsafe(play, tracks, harder, receiver) { continue }
+    verdict = judge(play, tracks, harder, receiver)
     proof only_safe_kicks_are_called_safe(verdict, play, tracks, receiver)
     if verdict is :safe(_, _) { return speed }
   }
 
   none
+}
+
+// When a receiver is marked, nearly every kick fails. This spares most of them a full verdict.
+fn is_plainly_unsafe(play: Play, tracks: [Track], kick: Kick, receiver: PlayerId) -> Bool {
+  require tracks.size == play.players.size and receiver < tracks.size
+  claim if result { not is_safe_kick(kick, play, tracks, receiver) }
+
+  flight = kick.aim_at(tracks[receiver]) else return true
+  for id, player in play.players {
+    if player.side == :defense and plainly_intercepts(tracks[id], flight, play.settings.defending) {
+      return true
+    }
+  }
+
+  false
 }
