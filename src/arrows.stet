@@ -1,9 +1,9 @@
 // Draws the play as a chalkboard would, with its risky and unreachable passes highlighted.
 import markup
 import ./ball { Kick }
-import ./geometry { Point, between, distance }
+import ./geometry { Point, between, distance, meter }
 import ./motion { Stage, px }
-import ./play { Play }
+import ./play { Play, Target }
 import ./room { Area, Room }
 import ./timeline { Attempt, Timeline }
 import ./verdict { Rating, Verdict }
@@ -11,12 +11,18 @@ import ./verdict { Rating, Verdict }
 pub fn draw(stage: Stage, play: Play, timeline: Timeline) -> Html {
   var marks = List<Html>()
   for id, action in play.actions {
-    if action.deed is :run(_) and timeline.span(id) is (some(start), some(end)) {
-      route = timeline.tracks[action.player].route(start, end).map(waypoint => waypoint.point)
-      origin = placed(stage, route[0], "<circle class='origin' r='5'/>")
-      side = play.players[action.player].side
-      marks.push("<g class='{side.name}'>{origin}{arrow(stage, "run", route)}</g>\n")
+    (some(start), some(end)) = timeline.span(id) else continue
+    style = match action.deed {
+      :run(_) => "run"
+      :chase(chase) if start < min(end, stage.end) => style_of(chase.target)
+      :chase(_) | :pass(_) => continue
     }
+
+    route = timeline.tracks[action.player].route(start, min(end, stage.end))
+      .map(waypoint => waypoint.point)
+    origin = placed(stage, route[0], "<circle class='origin' r='5'/>")
+    side = play.players[action.player].side
+    marks.push("<g class='{side.name}'>{origin}{arrow(stage, style, route)}</g>\n")
   }
 
   // Passes often share a line, so the flagged ones are painted last, and the numbers after those.
@@ -25,6 +31,12 @@ pub fn draw(stage: Stage, play: Play, timeline: Timeline) -> Html {
   }
 
   Html.join(marks + numbers(stage, play, timeline.attempts))
+}
+
+// The class of a chase's trail, and of its bar in the chart.
+pub table style_of(target: Target) -> Str {
+  :player(_) => "mark"
+  :ball      => "press"
 }
 
 fn ends_of(verdict: Verdict) -> [Point; 2] {
@@ -134,7 +146,10 @@ fn line(stage: Stage, class: Str, points: [Point]) -> Html {
 
 fn arrow(stage: Stage, class: Str, points: [Point]) -> Html {
   tip = points[points.size - 1]
-  tail = points.last_where(point => point != tip) else return ""
+  if points.all(point => point == tip) { return "" }
+
+  // A marker may settle at their gap with a step of a micrometer, which could point any way.
+  tail = points.last_where(point => distance(point, tip) >= meter / 1000) else points[0]
   angle = direction(tail, tip).to_degrees()
   head: Html = "<path class='solid' transform='rotate({px(angle)})' d='M3,0L-11,-6L-11,6Z'/>"
   "{line(stage, class, points)}{placed(stage, tip, head)}"

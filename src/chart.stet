@@ -1,9 +1,10 @@
 // Draws a chart of the timing, with a row for the ball and one for each player.
 import markup
 import unicode
+import ./arrows { style_of }
 import ./geometry { Time, second }
 import ./motion { Stage, px }
-import ./play { Play }
+import ./play { Play, Target }
 import ./timeline { Timeline }
 
 const row_height = 22.0
@@ -27,9 +28,16 @@ pub fn draw(stage: Stage, play: Play, timeline: Timeline, width: F64) -> Html {
   for id, player in play.players { marks.push(row_name(id + 1, player.name)) }
 
   for id, action in play.actions {
-    if action.deed is :run(_) and timeline.span(id) is (some(start), some(end)) {
-      side = play.players[action.player].side
-      marks.push(bar(axis, action.player + 1, (start, end), "running {side.name}", 14.0))
+    (some(start), some(end)) = timeline.span(id) else continue
+    row = action.player + 1
+    match action.deed {
+      :run(_) => {
+        side = play.players[action.player].side
+        marks.push(bar(axis, row, (start, end), "running {side.name}", 14.0))
+      }
+      :chase(chase) if start < min(end, stage.end) =>
+        marks.push(chase_bar(axis, row, (start, min(end, stage.end)), play, chase.target))
+      :chase(_) | :pass(_) => {}
     }
   }
 
@@ -77,6 +85,24 @@ fn ticks(axis: Axis, bottom: F64) -> List<Html> {
 
 fn row_name(row: Int, name: Str) -> Html {
   "<text class='note' y='{row_top(row) + 15.0}'>{unicode.truncate(name, 11, "…")}</text>\n"
+}
+
+const label_padding = 4.0
+const column_width = 7.5  // A generous guess, since the viewer chooses the font.
+
+// It has the longest of its labels that fits, if any does.
+fn chase_bar(axis: Axis, row: Int, span: (Time, Time), play: Play, target: Target) -> Html {
+  labels: List<Text> = match target {
+    :player(marked) => ["marks {play.players[marked].name}", play.players[marked].name]
+    :ball => ["presses"]
+  }
+
+  box = bar(axis, row, span, "chasing {style_of(target)}", 14.0)
+  left = axis.x(span.0) + label_padding
+  room = axis.x(span.1) - label_padding - left
+  label = labels.first_where(text => column_width * F64(unicode.display_width(text)) <= room)
+    else return box
+  "{box}<text class='label' x='{px(left)}' y='{row_top(row) + 15.0}'>{label}</text>\n"
 }
 
 // Even an instant is a sliver wide, so that a first-time pass shows who touched the ball.

@@ -86,6 +86,7 @@ test "a missing file or operand exits with 2" with scenarios {
 
 const overlap: Str = embed "../examples/overlap.play"
 const too_early: Str = embed "../examples/too-early.play"
+const decoy: Str = embed "../examples/decoy.play"
 const stuck: Str = embed "../examples/stuck.play"
 
 fn headlines(play: Str) -> List<Text> {
@@ -107,6 +108,9 @@ test "each example shows what README.md says it does" with scenarios {
       "Cal's run: not played",
       "pass 3 (Ben to Cal): not played",
     ]
+    expect headlines(decoy) == ["pass 1 (Ana to Cal): safe"]
+    expect run_command("-", input: decoy.replace("run Ben", "# run Ben")).stderr
+      .contains("Dev can cut it out")
     expect headlines(stuck) == ["passes: these cues wait on each other:"]
   })
 }

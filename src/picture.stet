@@ -25,7 +25,7 @@ pub fn draw(play: Play, timeline: Timeline) -> Text {
   stage = Stage { pixels_per_meter: scale * F64(meter), end: end_of(play, timeline) }
   pitch_left = (page_width - stage.pixels(settings.length)) / 2.0
   legend_top = pitch_top + stage.pixels(settings.width) + margin
-  chart_top = legend_top + 26.0
+  chart_top = legend_top + 50.0
   notes_top = chart_top + chart.height(play) + 18.0
   notes = captions.for_passes(play, timeline, text_width)
   height = px(notes_top + notes.height + 20.0)

@@ -140,6 +140,34 @@ test "a mark or a press never makes the play longer" {
   expect shown_at(dev, 1900) != shown_at(dev, 2000) and shown_at(dev, 2001) == shown_at(dev, 3000)
 }
 
+test "a chase has a trail to where the play leaves its defender, in a style that's in the legend" {
+  (line, class, word) =
+    each(("mark Dev on Ben", "mark", "marking"), ("press Dev", "press", "pressing"))
+  svg = drawn("{line}\npass Ana to Ben\nmark Dev on Cal wait 60")
+  expect svg.count("class='origin'") == 1
+  trail = attribute(only_line(svg, "<polyline class='{class}'"), "points").split(' ').list()
+  (x, y) = shown_at(only_line(svg, "y='-17'>Dev<"), 2001)
+  expect trail.first() == "880,550" and trail.last() == "{px(x)},{px(y)}" and x < 800.0
+  expect only_line(svg, "<path class='{class}'").contains(">{word}<")
+}
+
+// The relative luminance of the color that follows `rule` in the style sheet, as WCAG defines it.
+fn luminance(rule: Str) -> F64 {
+  (_, some(rest)) = style.text().cut_text("\n{rule} #") else panic("it's in the style sheet")
+  var total = 0.0
+  for at, weight in [0.2126, 0.7152, 0.0722] {
+    byte = rest[2 * at..2 * at + 2].parse_digits(16) else panic("it has six digits")
+    total += weight * ((F64(byte) / 255.0 + 0.055) / 1.055).pow(2.4)
+  }
+
+  total
+}
+
+test "a defender's trail stands out from the grass and its stripes" {
+  ground = luminance(each(".grass \{ fill:", ".stripe \{ fill:"))
+  expect (luminance(".defense \{ color:") + 0.05) / (ground + 0.05) >= 4.0
+}
+
 test "the picture says what the report says" {
   svg = drawn("run Ben to 40,10\npass Ana to Ben\npass Ben to Cal")
   expect svg.contains(">pass 1 (Ana to Ben): UNREACHABLE<")

@@ -15,12 +15,14 @@ text { font-family: Helvetica, Arial, sans-serif; fill: #e9eff2 }
 .name { font-size: 13px; font-weight: bold; text-anchor: middle; stroke: #10261a; stroke-width: 3; stroke-linejoin: round; paint-order: stroke }
 .ball { fill: #fff; stroke: #111; stroke-width: 1.5 }
 .attack { color: #8fd0ff }
-.defense { color: #1a1224 }
+.defense { color: #f0ccff }
 .safe { color: #fff }
 .risky { color: #ff6257 }
 .unreachable { color: #ffc53d }
 .origin { fill: none; stroke: currentColor; stroke-opacity: .6; stroke-width: 1.5 }
 .run { fill: none; stroke: currentColor; stroke-width: 2; stroke-dasharray: 6 5; stroke-linejoin: round }
+.mark { fill: none; stroke: currentColor; stroke-width: 3; stroke-dasharray: 0 6; stroke-linecap: round; stroke-linejoin: round }
+.press { fill: none; stroke: currentColor; stroke-width: 2; stroke-dasharray: 12 4 2 4; stroke-linejoin: round }
 .pass { fill: none; stroke: currentColor; stroke-width: 2.5 }
 .risky .pass { stroke-width: 4 }
 .unreachable .pass { stroke-dasharray: 12 5 }
@@ -36,6 +38,9 @@ text { font-family: Helvetica, Arial, sans-serif; fill: #e9eff2 }
 .tick { stroke: #fff; stroke-opacity: .12 }
 .running.attack { fill: #2f9bf0 }
 .running.defense { fill: #71628a }
+.chasing.mark { fill: #f0ccff; stroke: #14202a; stroke-width: 1; stroke-dasharray: none }
+.chasing.press { fill: #f08ad2; stroke: #14202a; stroke-width: 1; stroke-dasharray: none }
+.label { font-size: 11px; fill: #14202a }
 .holding { fill: #fff }
 .playhead { stroke: #c8f169; stroke-width: 2 }
 </style>
