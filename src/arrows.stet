@@ -2,7 +2,7 @@
 import markup
 import ./ball { Kick }
 import ./geometry { Point, between, distance, meter }
-import ./motion { Stage, px }
+import ./motion { Stage, px, thinned }
 import ./play { Play, Target }
 import ./room { Area, Room }
 import ./timeline { Attempt, Timeline }
@@ -18,8 +18,8 @@ pub fn draw(stage: Stage, play: Play, timeline: Timeline) -> Html {
       :chase(_) | :pass(_) => continue
     }
 
-    route = timeline.tracks[action.player].route(start, min(end, stage.end))
-      .map(waypoint => waypoint.point)
+    waypoints = thinned(timeline.tracks[action.player].route(start, min(end, stage.end)))
+    route = waypoints.map(waypoint => waypoint.point)
     origin = placed(stage, route[0], "<circle class='origin' r='5'/>")
     side = play.players[action.player].side
     marks.push("<g class='{side.name}'>{origin}{arrow(stage, style, route)}</g>\n")

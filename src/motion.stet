@@ -3,7 +3,7 @@ import markup
 import ./ball { Flight }
 import ./geometry { Point, Time, meter }
 import ./timeline { Timeline }
-import ./track { Track }
+import ./track { Track, Waypoint }
 
 // The picture holds still before and after the play, so that the eye can find the start.
 pub const lead_in = 800
@@ -20,8 +20,38 @@ pub fn player_frames(track: Track) -> List<Frame> {
 
 // A chase may go on after the play's `end`, and that part is left out.
 pub fn frames_until(track: Track, end: Time) -> List<Frame> {
-  route = track.route(0, min(end, track.end().time))
+  route = thinned(track.route(0, min(end, track.end().time)))
   route.map(waypoint => Frame { time: waypoint.time, point: waypoint.point })
+}
+
+const tolerance = 100.0  // In micrometers, along each axis. It's far less than a pixel.
+
+// The steady speeds along one axis that stay within `tolerance` of some waypoints.
+data Leeway { low: F64 = -F64.infinity(), high: F64 = F64.infinity() }
+
+// Returns none if going straight to this waypoint would stray from an earlier one.
+fn Leeway.through(self, offset: Int, elapsed: Time) -> Leeway? {
+  (speed, slack) = (F64(offset) / F64(elapsed), tolerance / F64(elapsed))
+  if not (@low <= speed <= @high) { return none }
+  Leeway { low: max(@low, speed - slack), high: min(@high, speed + slack) }
+}
+
+// Leaves out the waypoints that steady motion passes anyway. A chase has ten of them a second.
+pub fn thinned(route: [Waypoint]) -> List<Waypoint> {
+  var kept: List<Waypoint> = [route[0]], at = 1
+  while at < route.size {
+    from = route[at - 1]
+    var across = Leeway {}, down = Leeway {}
+    while route.get(at) is some(next) {
+      across = across.through(next.point.x - from.point.x, next.time - from.time) else break
+      down = down.through(next.point.y - from.point.y, next.time - from.time) else break
+      at += 1
+    }
+
+    kept.push(route[at - 1])
+  }
+
+  kept
 }
 
 // The ball follows its holder's track, and then its own flight to the next holder.

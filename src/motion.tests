@@ -1,5 +1,6 @@
 import ./browser { shown_at }
-import ./fixtures { Sketch, spot }
+import ./fixtures { Sketch, chasing_sketch, spot }
+import ./geometry { between, distance }
 import ./timeline { resolve }
 
 test "a track becomes an animation that holds still at both ends" {
@@ -9,6 +10,29 @@ test "a track becomes an animation that holds still at both ends" {
     == "<animateTransform attributeName='transform' type='translate' calcMode='spline'"
       + " keySplines='0 0 1 1;0 0 1 1;0 0 1 1' values='100,200;100,200;700,1000;700,1000'"
       + " keyTimes='0;0.16;0.56;1' dur='5000ms' repeatCount='indefinite'/>"
+}
+
+test "steps in a straight line become one frame, and a turn or a change of speed is kept" {
+  var track = Track(spot(0, 0), 5000)
+  for x in 1..=20 {
+    track.run_to(spot(x, 0), if x <= 10 { 5000 } else { 2000 })
+  }
+
+  track.run_to(spot(20, 2), 2000)
+  expect frames_until(track, 9000).map(frame => frame.time) == [0, 2000, 7000, 8000]
+}
+
+test "a thinned track passes every waypoint on time" {
+  for track in resolve(chasing_sketch(each(0..20)).play()).tracks {
+    kept = thinned(track.waypoints)
+    expect kept.last() == track.end()
+    for waypoint in track.waypoints[1..] {
+      ahead = kept.partition_point(other => other.time < waypoint.time)
+      (from, to) = (kept[ahead - 1], kept[ahead])
+      shown = between(from.point, to.point, waypoint.time - from.time, to.time - from.time)
+      expect distance(shown, waypoint.point) < 150
+    }
+  }
 }
 
 // In centimeters, since these tests draw at 100 pixels to the meter.
