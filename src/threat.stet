@@ -91,15 +91,24 @@ pub spec fn keeps_off_by(miss: Int, defender: Track, flight: Flight, defending: 
   every elapsed in 0..flight.duration + 1 { miss <= margin(defender, flight, defending, elapsed) }
 }
 
-fn chance_at(defender: Track, flight: Flight, defending: Defending, elapsed: Time) -> Chance {
+// `reacted` is where the defender is once they've reacted, which is slow to find on a marker's
+// track.
+fn chance_at(
+  defender: Track,
+  reacted: Point,
+  flight: Flight,
+  defending: Defending,
+  elapsed: Time,
+) -> Chance {
   require elapsed <= flight.duration
+  proved require reacted == place_at(defender, flight.kick.time + defending.reaction)
   claim result.intercepts() == can_touch(defender, flight, defending, elapsed)
   claim result.elapsed == elapsed and result.at == flight.position(elapsed)
   claim result.from == sprint_start(defender, flight, defending, elapsed)
   claim result.intercepts() or result.miss == margin(defender, flight, defending, elapsed)
 
   unaware = min(elapsed, defending.reaction)
-  from = defender.position(flight.kick.time + unaware)
+  from = if unaware < elapsed { reacted } else { defender.position(flight.kick.time + elapsed) }
   at = flight.position(elapsed)
   cover = defending.reach + defender.top_speed * (elapsed - unaware)
   drift = (flight.kick.speed + defender.top_speed) / 2
@@ -117,14 +126,15 @@ pub fn best_chance(defender: Track, flight: Flight, defending: Defending) -> Cha
       and keeps_off_by(result.miss, defender, flight, defending)
   }
 
-  var best = chance_at(defender, flight, defending, 0)
+  reacted = defender.position(flight.kick.time + defending.reaction)
+  var best = chance_at(defender, reacted, flight, defending, 0)
   if best.intercepts() { return best }
   for elapsed in 1..flight.duration + 1 {
     // So a chance that's found here is the first.
     invariant every sooner in 0..elapsed { not can_touch(defender, flight, defending, sooner) }
     invariant best.miss == margin(defender, flight, defending, best.elapsed)
 
-    chance = chance_at(defender, flight, defending, elapsed)
+    chance = chance_at(defender, reacted, flight, defending, elapsed)
     if chance.intercepts() { return chance }
     if chance.miss < best.miss { best = chance }
   }
@@ -138,8 +148,11 @@ const glance_interval = 50
 pub fn plainly_intercepts(defender: Track, flight: Flight, defending: Defending) -> Bool {
   claim if result { not never_touches(defender, flight, defending) }
 
+  reacted = defender.position(flight.kick.time + defending.reaction)
   for early in 0..flight.duration by glance_interval {
-    if chance_at(defender, flight, defending, flight.duration - early).intercepts() { return true }
+    if chance_at(defender, reacted, flight, defending, flight.duration - early).intercepts() {
+      return true
+    }
   }
 
   false
