@@ -104,10 +104,9 @@ pub fn Kick.aim_at(self, receiver: Track) -> Flight? {
 pub fn Kick.aim_between(self, receiver: Track, after: Time, until: Time) -> Flight? {
   require @time <= after
   proved require misses_until(self, receiver, after)
-  claim if result is some(flight) {
-    flight.kick == self and is_aimed(flight, receiver) and ends_by(flight, until)
-  }
+  claim if result is some(flight) { flight.kick == self and is_aimed(flight, receiver) }
 
+  claim if result is some(flight) { not ends_by(flight, after) and ends_by(flight, until) }
   claim if result is none { misses_until(self, receiver, until) }
 
   for elapsed in after - @time + 1..min(until - @time, @rolling_time()) + 1 {

@@ -2,6 +2,7 @@
 //
 // Lengths are whole micrometers and times are whole milliseconds, so a speed in millimeters a
 // second is also micrometers a millisecond. With no floats, the rules can be proved exactly.
+part proofs/geometry
 
 pub const meter = 1_000_000
 pub const second = 1000

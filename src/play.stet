@@ -90,6 +90,23 @@ pub fn Play.name_of(self, id: ActionId) -> Text {
   }
 }
 
+// Only attackers pass, receive or are marked, and only defenders mark or press.
+pub fn Play.keeps_sides(self) -> Bool {
+  @actions.all(action => {
+    side = @players.get(action.player)?.side
+    match action.deed {
+      :run(_) => true
+      :pass(pass) => side == :attack and @is_attacker(pass.receiver)
+      :chase(chase) => side == :defense and match chase.target {
+        :player(marked) => @is_attacker(marked)
+        :ball => true
+      }
+    }
+  })
+}
+
+pub fn Play.is_attacker(self, id: PlayerId) -> Bool { @players.get(id)?.side == :attack }
+
 // Passes take turns with each other, and so do one player's runs, marks and presses.
 pub spec fn take_turns(a: Action, b: Action) -> Bool {
   if a.deed is :pass(_) {

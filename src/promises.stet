@@ -1,21 +1,9 @@
 // What a finished timeline promises, in the words that the claims on `resolve` use.
 part of timeline
 
-spec fn has_listed_speeds(tracks: [Track], play: Play) -> Bool {
+pub spec fn has_listed_speeds(tracks: [Track], play: Play) -> Bool {
   tracks.size == play.players.size
     and every id in 0..tracks.size { tracks[id].top_speed == play.players[id].speed }
-}
-
-// Each action starts on cue, and is only left out if something that it needs never happens.
-spec fn keeps_to_cues(times: Map<Event, Time>, play: Play) -> Bool {
-  opaque
-  every id in 0..play.actions.size {
-    match times.get(start_of(id)) {
-      some(time) => is_on_cue(time, id, times, play)
-      none => not times.has(end_of(id))
-        and any cue: Event { play.needs(start_of(id), cue) and not times.has(cue) }
-    }
-  }
 }
 
 // Every run that starts also ends, and is on its player's track between those times.
@@ -30,23 +18,85 @@ spec fn makes_every_run(timeline: Timeline, play: Play) -> Bool {
   }
 }
 
-spec fn is_running(player: PlayerId, moment: Time, times: Map<Event, Time>, play: Play) -> Bool {
+// The play is over by `end`, and every kick has been reacted to.
+pub spec fn outlasts(end: Time, times: Map<Event, Time>, kicks: [Kicked], play: Play) -> Bool {
+  (every _, time in times { time <= end })
+    and every kicked in kicks { kicked.kick.time + play.settings.defending.reaction <= end }
+}
+
+// The defender's next line starts at `end`. If none starts, the chase outlasts the play.
+pub spec fn is_given_up_at(
+  end: Time,
+  id: ActionId,
+  times: Map<Event, Time>,
+  kicks: [Kicked],
+  play: Play,
+) -> Bool {
+  (every next: ActionId {
+    if play.is_just_before(id, next) and times.get(start_of(next)) is some(start) { start == end }
+  })
+    and (outlasts(end, times, kicks, play)
+      or any next: ActionId { play.is_just_before(id, next) and times.has(start_of(next)) })
+}
+
+spec fn kicks_of(attempts: [Attempt]) -> [Kicked] {
+  attempts.map(attempt => Kicked {
+    action: attempt.action,
+    pass: attempt.pass,
+    kick: attempt.verdict.kick(),
+  })
+}
+
+// Every mark or press that starts is on its defender's track until it's given up, and follows what
+// the finished tracks and passes show.
+spec fn makes_every_chase(timeline: Timeline, play: Play) -> Bool {
+  opaque
+  scene = Scene {
+    tracks: timeline.tracks,
+    kicks: kicks_of(timeline.attempts),
+    first_passer: timeline.ball.first,
+    reaction: play.settings.defending.reaction,
+  }
+
+  every id, action in play.actions {
+    if action.deed is :chase(chase) and timeline.times.get(start_of(id)) is some(start) {
+      timeline.chase_ends.get(id) is some(end)
+        and is_given_up_at(end, id, timeline.times, scene.kicks, play)
+        and timeline.tracks.get(action.player) is some(track)
+        and is_chase(track, chase, scene, start, end)
+    }
+  }
+}
+
+pub spec fn is_moving(
+  player: PlayerId,
+  moment: Time,
+  times: Map<Event, Time>,
+  chase_ends: Map<ActionId, Time>,
+  play: Play,
+) -> Bool {
   any id, action in play.actions {
     action.player == player
-      and action.deed is :run(_)
       and times.get(start_of(id)) is some(start)
-      and times.get(end_of(id)) is some(end)
+      and (if action.deed is :chase(_) { chase_ends.get(id) } else { times.get(end_of(id)) })
+        is some(end)
+      and action.deed is not :pass(_)
       and start <= moment < end
   }
 }
 
-// Players start where they're listed, and stand still between their runs.
-spec fn only_moves_on_runs(timeline: Timeline, play: Play) -> Bool {
+// Players start where they're listed, and stand still unless they're running, marking or pressing.
+pub spec fn only_moves_when_told(
+  tracks: [Track],
+  times: Map<Event, Time>,
+  chase_ends: Map<ActionId, Time>,
+  play: Play,
+) -> Bool {
   opaque
-  every player, track in timeline.tracks {
+  every player, track in tracks {
     play.players.get(player)?.start == place_at(track, 0) and every moment: Time {
       place_at(track, moment + 1) == place_at(track, moment)
-        or is_running(player, moment, timeline.times, play)
+        or is_moving(player, moment, times, chase_ends, play)
     }
   }
 }

@@ -1,7 +1,6 @@
 import ./cues
 import ./fixtures { team }
 import ./notation
-import ./play { end_of }
 
 test "actions come in order of time, and only once all that they wait for has a time" {
   play = notation.parse(
@@ -16,7 +15,7 @@ test "actions come in order of time, and only once all that they wait for has a 
   expect schedule.start_next(play) == Due { time: 1000, action: 2 }
   expect schedule.next_time() == 5000
 
-  schedule.record(play, end_of(2), 3000)
+  schedule.finish(play, 2, 3000)
   expect schedule.start_next(play) == Due { time: 3500, action: 1 }
   expect schedule.start_next(play) == Due { time: 5000, action: 0 }
   expect schedule.start_next(play) == Due { time: 7000, action: 3 }

@@ -1,15 +1,16 @@
 // Gives each action its time, and each pass its verdict.
-part promises
+part promises, proofs/timeline
 
-import ./ball { KickSpeed }
+import ./ball { KickSpeed, falls_short, is_aimed }
+import ./chasing { Scene, is_chase }
 import ./cues { has_no_circle, names_the_circles }
 import ./escorts { Escort, escorts_of }
 import ./geometry { Time }
 import ./play { ActionId, Event, Pass, Play, PlayerId, end_of, start_of }
 import ./possession { Kicked, Possession, Transfer }
-import ./rehearsal { rehearse }
+import ./rehearsal { Rehearsal, has_played_run, is_kicked, is_received, rehearse }
 import ./running { is_run }
-import ./schedule { is_on_cue }
+import ./schedule { keeps_to_cues }
 import ./track { Track, place_at }
 import ./verdict { Verdict, is_best_advice, is_fair, judge, safer_kick }
 
@@ -39,7 +40,11 @@ pub fn resolve(play: Play) -> Timeline {
   // Nobody goes before their cue, or later than it asks.
   claim if succeeds { keeps_to_cues(result.times, play) }
   claim if succeeds {
-    makes_every_run(result, play) and only_moves_on_runs(result, play)
+    makes_every_run(result, play) and makes_every_chase(result, play)
+  }
+
+  claim if succeeds {
+    only_moves_when_told(result.tracks, result.times, result.chase_ends, play)
   }
 
   // The passes that are reported are the play's, and are those that the ball makes.
@@ -62,13 +67,18 @@ pub fn resolve(play: Play) -> Timeline {
     played.kicks.size,
     at => judged(play, played.tracks, played.kicks[at], escorts[at]),
   )
-  Timeline {
+  spec rehearsal = played
+  timeline = Timeline {
     tracks: played.tracks,
     ball: played.ball,
     attempts,
     times: played.schedule.times,
     chase_ends: played.chase_ends,
   }
+
+  proof moves_are_kept(rehearsal, timeline, play)
+  proof passes_are_kept(rehearsal, timeline, play)
+  timeline
 }
 
 // When the action starts and ends, if it does.
@@ -77,6 +87,8 @@ pub fn Timeline.span(self, action: ActionId) -> (Time?, Time?) {
 }
 
 fn judged(play: Play, tracks: [Track], kicked: Kicked, escorts: [Escort]) -> Attempt {
+  claim is_judged(result, kicked, tracks, play)
+
   Kicked { action, pass, kick } = kicked
   verdict = judge(play, tracks, kick, pass.receiver)
   advice = if verdict is :safe(_, _) { none } else { safer_kick(play, tracks, kick, pass.receiver) }

@@ -1,5 +1,7 @@
 // Where one player is at every moment.
-import ./geometry { Point, Time, between, distance, is_within, is_within_longer, partway }
+import ./geometry {
+  Point, Time, between, distance, is_within, is_within_longer, partway, partway_keeps_to_speed,
+}
 
 // In millimeters a second. The top is above any sprinter's.
 pub type RunSpeed = Int where 100 <= it <= 15_000
@@ -97,6 +99,13 @@ pub fn Track.head_for(edit self, aim: Waypoint, until: Time) {
 
   last = @end()
   point = between(last.point, aim.point, until - last.time, aim.time - last.time)
+  proof partway_keeps_to_speed(
+    last.point,
+    aim.point,
+    until - last.time,
+    aim.time - last.time,
+    @top_speed,
+  )
   @waypoints.push(Waypoint { time: until, point })
   @aims.push(aim)
 }
