@@ -51,11 +51,8 @@ proof fn step_does_no_harm(from: Point, seen: Point, chase: Chase) {
 
   root = squared_distance(from, seen).isqrt()
   length = min(100 * chase.speed, root - chase.gap)
-  unfold step_goal(from, seen, chase)
   if length > 0 {
     partway_keeps_to_speed(from, seen, length, distance(from, seen), 1)
-    is_within_longer(from, goal, length, 100 * chase.speed)
-    prove (length + chase.gap) * (length + chase.gap) <= root * root
     partway_keeps_its_distance(from, seen, length, distance(from, seen), chase.gap)
   }
 }
@@ -124,20 +121,12 @@ pub fn pursue(edit track: Track, chase: Chase, sightings: [Point], start: Time, 
   claim every step, seen in sightings { is_step(track, chase, seen, start + 100 * step, end) }
 
   for step, seen in sightings {
-    invariant agree_until(old track, track, start)
-    invariant track.end().time <= min(start + 100 * step, end)
     invariant every done in 0..step {
       is_step(track, chase, sightings[done], start + 100 * done, end)
     }
 
-    spec before = track
     time = start + step * step_time
     take_step(edit track, chase, seen, time, end)
-    prove every done in 0..step {
-      is_step(track, chase, sightings[done], start + 100 * done, end)
-    } by {
-      step_stays(before, track, chase, sightings[done], start + 100 * done, end, time)
-    }
   }
 
   spec before = track

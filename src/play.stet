@@ -144,7 +144,6 @@ pub fn Play.previous_actions(self) -> List<ActionId?> {
     }
 
     last = if action.deed is :pass(_) { last_pass } else { last_moves.get(action.player) }
-    prove every earlier: ActionId { @is_just_before(earlier, id) == (last == earlier) }
     previous.push(last)
     if action.deed is :pass(_) { last_pass = id } else { last_moves[action.player] = id }
   }

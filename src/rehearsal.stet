@@ -46,7 +46,10 @@ pub fn rehearse(play: Play, take waits: List<List<Event>>) -> Rehearsal {
   previous = play.previous_actions()
   proof nothing_has_happened(rehearsal, play)
   loop {
+    // What has been played stays right, since attackers' tracks only change from `now` on.
     invariant rehearsal.is_right(play) and rehearsal.is_up_to_date(play)
+
+    // A chase is given up just when its defender's next line starts.
     invariant hands_over(rehearsal.schedule.times, rehearsal.chase_ends, play)
 
     // A reception may cue something that comes sooner than what was next.
@@ -165,7 +168,6 @@ fn Rehearsal.end_chase(edit self, play: Play, id: ActionId) {
   sightings = @scene(play).sightings(chase.target, start, @now)
   pursue(edit @tracks[action.player], chase, sightings, start, @now)
   @chase_ends[id] = @now
-  prove is_chase(@tracks[action.player], chase, (old self).scene(play), start, @now)
   proof chase_is_added(old self, self, play, id, chase, start)
 }
 

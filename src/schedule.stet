@@ -113,13 +113,8 @@ pub fn Schedule.start_next(edit self, play: Play) -> Due? {
     none => identical(@times, old @times) and keeps_to_cues(@times, play)
   }
 
-  due = @queue.pop(is_sooner) else {
-    proof nothing_is_left(old self, play)
-    return none
-  }
+  due = @queue.pop(is_sooner) else return none
 
-  prove (old @queue).items().has(due)
-  prove every other in (old @queue).items() { other == due or @queue.items().has(other) }
   @record(play, start_of(due.action), due.time)
   due
 }

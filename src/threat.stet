@@ -132,7 +132,6 @@ pub fn best_chance(defender: Track, flight: Flight, defending: Defending) -> Cha
   for elapsed in 1..flight.duration + 1 {
     // So a chance that's found here is the first.
     invariant every sooner in 0..elapsed { not can_touch(defender, flight, defending, sooner) }
-    invariant best.miss == margin(defender, flight, defending, best.elapsed)
 
     chance = chance_at(defender, reacted, flight, defending, elapsed)
     if chance.intercepts() { return chance }

@@ -24,22 +24,6 @@ pub spec fn attackers_agree(a: [Track], b: [Track], play: Play, now: Time) -> Bo
   }
 }
 
-proof fn sighting_ignores_the_future(
-  target: Target,
-  a: Scene,
-  b: Scene,
-  play: Play,
-  time: Int,
-  now: Time,
-) {
-  require look_alike(a, b, play, now), 0 <= time < now
-  require if target is :player(marked) { play.is_attacker(marked) }
-  claim seen_at(target, a, time) == seen_at(target, b, time)
-
-  prove followed(target, a, time - a.reaction) == followed(target, b, time - a.reaction)
-  prove play.is_attacker(followed(target, a, time - a.reaction))
-}
-
 // What anyone does after a chase has ended doesn't matter to it.
 pub proof fn chase_ignores_the_future(
   chase: Chase,
@@ -60,10 +44,5 @@ pub proof fn chase_ignores_the_future(
   prove every step in 0..(end - start).ceil_div(100) {
     seen_at(chase.target, b, start + 100 * step) is some(seen)
       and is_step(track, chase, seen, start + 100 * step, end)
-  } by {
-    sighting_ignores_the_future(chase.target, a, b, play, start + 100 * step, now)
-    if seen_at(chase.target, a, start + 100 * step) is some(seen) {
-      step_stays(was, track, chase, seen, start + 100 * step, end, end)
-    }
   }
 }

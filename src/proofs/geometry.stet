@@ -8,8 +8,6 @@ proof fn share_falls_short(a: Int, b: Int, part: Int, whole: Int) {
   spec middle = share(a, b, part, whole)
   claim (middle - a).abs() * whole <= (b - a).abs() * part
   claim (b - middle).abs() * whole >= (b - a).abs() * (whole - part)
-
-  unfold share(a, b, part, whole)
 }
 
 proof fn factor_cancels(a: Int, b: Int, factor: Int) {
@@ -37,9 +35,6 @@ proof fn share_of_gap(gap: Int, part: Int, whole: Int, square: Int) {
 proof fn sides_scale(x: Int, y: Int, big_x: Int, big_y: Int, m: Int, n: Int) {
   require 0 <= x * n <= big_x * m, 0 <= y * n <= big_y * m
   claim (x * x + y * y) * (n * n) <= (big_x * big_x + big_y * big_y) * (m * m)
-
-  prove (x * n) * (x * n) <= (big_x * m) * (big_x * m)
-  prove (y * n) * (y * n) <= (big_y * m) * (big_y * m)
 }
 
 // Part of a journey at `speed` is no faster than that.
@@ -47,15 +42,12 @@ pub proof fn partway_keeps_to_speed(a: Point, b: Point, part: Int, whole: Int, s
   require 0 <= part <= whole and whole > 0, is_within(a, b, speed * whole)
   claim is_within(a, partway(a, b, part, whole), speed * part)
 
-  unfold partway(a, b, part, whole)
   share_falls_short(a.x, b.x, part, whole)
-  share_falls_short(a.y, b.y, part, whole)
   middle = partway(a, b, part, whole)
   (x, y) = ((middle.x - a.x).abs(), (middle.y - a.y).abs())
   (big_x, big_y) = ((b.x - a.x).abs(), (b.y - a.y).abs())
   sides_scale(x, y, big_x, big_y, part, whole)
   prove big_x * big_x + big_y * big_y <= (speed * whole) * (speed * whole)
-  prove (x * x + y * y) * (whole * whole) <= ((speed * part) * (speed * part)) * (whole * whole)
   factor_cancels(x * x + y * y, (speed * part) * (speed * part), whole * whole)
 }
 
@@ -65,14 +57,10 @@ pub proof fn partway_keeps_its_distance(a: Point, b: Point, part: Int, whole: In
   require (part + gap) * (part + gap) <= squared_distance(a, b)
   claim squared_distance(partway(a, b, part, whole), b) >= gap * gap
 
-  unfold partway(a, b, part, whole)
-  share_falls_short(a.x, b.x, part, whole)
-  share_falls_short(a.y, b.y, part, whole)
   middle = partway(a, b, part, whole)
   (x, y) = ((b.x - middle.x).abs(), (b.y - middle.y).abs())
   (big_x, big_y) = ((b.x - a.x).abs(), (b.y - a.y).abs())
   sides_scale(big_x, big_y, x, y, whole, whole - part)
-  prove big_x * big_x + big_y * big_y == squared_distance(a, b)
   prove x * x + y * y == squared_distance(middle, b)
   share_of_gap(gap, part, whole, big_x * big_x + big_y * big_y)
   factor_cancels(gap * gap, x * x + y * y, whole * whole)

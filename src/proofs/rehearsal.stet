@@ -291,9 +291,7 @@ proof fn moves_stay(before: Rehearsal, after: Rehearsal, play: Play) {
 
   claim every id: ActionId { after.has_played_chase(id, play) }
 
-  runs_stay(before, after, play)
   movers_stay(before, after, play)
-  prove look_alike(before.scene(play), after.scene(play), play, before.now)
   prove every id: ActionId { after.has_played_chase(id, play) } by {
     chase_stays(before, after, play, id)
   }
@@ -311,7 +309,6 @@ proof fn passes_stay(before: Rehearsal, after: Rehearsal, play: Play) {
 
   claim after.has_played_passes(play)
 
-  prove every kicked in after.kicks { is_kicked(kicked, after.tracks, after.schedule.times, play) }
   prove every at, transfer in after.ball.transfers {
     is_received(after.kicks[at], transfer, after.tracks, after.schedule.times, play)
   } by {
@@ -425,13 +422,6 @@ proof fn move_is_told(
   claim only_moves_when_told(after.tracks, after.schedule.times, after.chase_ends, play)
 
   movers_stay(before, after, play)
-  rests_at_the_end(after.tracks[play.actions[id].player])
-  prove every player, track in after.tracks {
-    every moment: Time {
-      place_at(track, moment + 1) == place_at(track, moment)
-        or is_moving(player, moment, after.schedule.times, after.chase_ends, play)
-    }
-  }
 }
 
 proof fn run_is_added(
@@ -451,14 +441,9 @@ proof fn run_is_added(
   require is_run(after.tracks[play.actions[id].player], run, before.now, end)
   claim after.is_right(play)
 
-  prove keeps_times(before, after) and extends(before.tracks, after.tracks)
-  prove attackers_agree(before.tracks, after.tracks, play, before.now)
-
   passes_stay(before, after, play)
   runs_stay(before, after, play)
-  prove has_played_run(id, after.tracks, after.schedule.times, play)
   move_is_told(before, after, play, id, before.now, end)
-  prove look_alike(before.scene(play), after.scene(play), play, before.now)
   prove every other: ActionId { after.has_played_chase(other, play) } by {
     chase_stays(before, after, play, other)
   }
@@ -495,27 +480,9 @@ proof fn chase_is_added(
   )
   claim after.is_right(play)
 
-  prove keeps_times(before, after) and extends(before.tracks, after.tracks)
-  prove not play.is_attacker(play.actions[id].player)
-  prove attackers_agree(before.tracks, after.tracks, play, before.now)
-
   passes_stay(before, after, play)
   runs_stay(before, after, play)
   move_is_told(before, after, play, id, start, before.now)
-  prove look_alike(before.scene(play), after.scene(play), play, before.now)
-  track = after.tracks[play.actions[id].player]
-  chase_ignores_the_future(
-    chase,
-    start,
-    before.now,
-    track,
-    track,
-    before.scene(play),
-    after.scene(play),
-    play,
-    before.now,
-  )
-  prove after.has_played_chase(id, play)
   prove every other: ActionId { after.has_played_chase(other, play) } by {
     if other != id { chase_stays(before, after, play, other) }
   }
@@ -541,16 +508,4 @@ proof fn handing_over_goes_on(
   }
 
   claim hands_over(started.schedule.times, after.chase_ends, play)
-
-  if previous[id] is some(earlier) {
-    prove play.is_just_before(earlier, id)
-    prove every next: ActionId {
-      if play.is_just_before(earlier, next) { next == id }
-    }
-
-    if play.actions[earlier].deed is :chase(_) {
-      prove play.needs(start_of(id), start_of(earlier))
-      prove started.schedule.times.has(start_of(earlier))
-    }
-  }
 }

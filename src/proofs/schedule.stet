@@ -78,19 +78,3 @@ proof fn cues_stay_kept(
     }
   }
 }
-
-proof fn nothing_is_left(schedule: Schedule, play: Play) {
-  require schedule.is_sound(play), schedule.queue.is_empty()
-  claim keeps_to_cues(schedule.times, play)
-
-  prove every id in 0..play.actions.size {
-    if not schedule.times.has(start_of(id)) {
-      any cue: Event {
-        play.needs(start_of(id), cue) and not schedule.times.has(cue)
-      }
-    }
-  } by {
-    prove schedule.is_accounted_for(id)
-    prove schedule.unmet[id].has(schedule.unmet[id].keys()[0])
-  }
-}

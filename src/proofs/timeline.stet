@@ -30,7 +30,6 @@ proof fn moves_are_kept(played: Rehearsal, timeline: Timeline, play: Play) {
   claim makes_every_run(timeline, play) and makes_every_chase(timeline, play)
 
   prove kicks_of(timeline.attempts) == played.kicks
-  prove every id in 0..play.actions.size { played.has_played_chase(id, play) }
 }
 
 // A kick has at most one flight that's aimed at its receiver, so the verdict's is the ball's.
@@ -42,19 +41,7 @@ proof fn flight_is_the_same(played: Rehearsal, timeline: Timeline, play: Play, a
   claim timeline.attempts[at].verdict.flight() == played.ball.transfers.get(at)?.flight
 
   (kicked, verdict) = (played.kicks[at], timeline.attempts[at].verdict)
-  prove is_kicked(kicked, played.tracks, played.schedule.times, play)
   prove is_fair(verdict, play, played.tracks, kicked.pass.receiver)
-  receiver = played.tracks[kicked.pass.receiver]
-  prove match verdict.flight() {
-    some(flight) => flight.kick == kicked.kick and is_aimed(flight, receiver)
-    none => falls_short(kicked.kick, receiver)
-  }
-
-  if played.ball.transfers.get(at) is some(transfer) {
-    prove is_received(kicked, transfer, played.tracks, played.schedule.times, play)
-  } else {
-    prove falls_short(kicked.kick, receiver)
-  }
 }
 
 proof fn passes_are_kept(played: Rehearsal, timeline: Timeline, play: Play) {
@@ -67,6 +54,4 @@ proof fn passes_are_kept(played: Rehearsal, timeline: Timeline, play: Play) {
   } by {
     flight_is_the_same(played, timeline, play, at)
   }
-
-  prove every attempt in timeline.attempts { has_its_times(attempt, timeline.times) }
 }
