@@ -8,6 +8,7 @@ the risky passes highlighted. Open the SVG in any web browser.
     stet build                                       # writes the program to tmp/main
     tmp/main examples/overlap.play -o overlap.svg    # the last pass is risky
     tmp/main examples/too-early.play > early.svg     # the second pass is unreachable
+    tmp/main examples/decoy.play -o decoy.svg        # a run pulls a marker out of the lane
     tmp/main examples/stuck.play                     # two cues wait on each other
 
 A report on each pass goes to standard error, and `-` reads the play from standard input. The exit
@@ -45,14 +46,26 @@ left corner. A name is one word, case doesn't matter, and `# ` starts a comment.
 | `defender NAME at X,Y speed S` | The same, for an opponent. Defenders can have runs too. |
 | `run NAME to X,Y [then X,Y]... [speed S]` | A run, at top speed unless you give a slower one. A player who has the ball takes it along. |
 | `pass NAME to NAME [kick S]` | A pass. The ball starts with whoever makes the first one. |
+| `mark NAME on NAME [gap D] [speed S]` | A defender follows an attacker, no nearer than the gap (0 to 20, or else 1.5). Speed is as for a run. |
+| `press NAME [gap D] [speed S]` | The same, but the defender follows the receiver of the latest pass, or at first the passer. |
 
-Passes happen in the order that you list them, and so do each player's runs. Each starts as soon as
-the one before it has ended, and the first starts at once. To hold one back, end its line with
-`when CUE [and CUE]...`, `wait SECONDS` (up to 600), or both in that order. The wait counts from the
-moment that it would otherwise start.
+Passes happen in the order that you list them, and so do each player's runs, marks and presses.
+Each starts as soon as the one before it has ended, and the first starts at once. To hold one back,
+end its line with `when CUE [and CUE]...`, `wait SECONDS` (up to 600), or both in that order. The
+wait counts from the moment that it would otherwise start.
 
 A cue is `NAME receives`, `NAME passes`, `NAME starts` (a run) or `NAME arrives` (at the end of
 one). If that happens more than once, say which, as in `when Ben receives 2nd`.
+
+A mark or press has no end of its own. The defender's next line waits only for it to start, and ends
+it by starting, so this marks for two seconds and then runs from wherever that left Dev:
+
+    mark Dev on Ben
+    run Dev to 30,10 wait 2
+
+Markers and pressers move in steps of 0.1 s, toward where their target was `reaction` seconds before
+the step began. For each who's pressing, or marking the receiver, the report has a line such as
+`Dev is 1.5 m from Ben as it arrives.`
 
 | Setting | Default | Range | Meaning |
 |-|-|-|-|
@@ -60,7 +73,7 @@ one). If that happens more than once, say which, as in `when Ben receives 2nd`.
 | `pitch L by W` | 40 by 25 | 5 to 200 | Its size, across and down. |
 | `kick S` | 12 | 1 to 50 | The ball's speed as it's kicked, unless a pass gives its own. |
 | `slowing A` | 2 | 0.1 to 20 | The speed that the ball loses each second. |
-| `reaction T` | 0.25 | 0 to 5 | How long defenders take to react to a kick. |
+| `reaction T` | 0.25 | 0 to 5 | How long defenders take to react to a kick, or to the player they follow. |
 | `reach D` | 0.5 | 0 to 5 | How near a defender has to be to take the ball. |
 
 ## How a pass is judged
@@ -74,14 +87,23 @@ reach of the ball no later than the receiver does. Otherwise it's **safe**.
 
 The proofs start from a play that has been read, and end at its finished timeline: each player's
 track, the ball's passes, the verdicts and the times. They're in whole milliseconds and micrometers.
-The claims are at the top of `resolve` in src/timeline.stet, and src/promises.stet has their terms.
+The claims are at the top of `resolve` in src/timeline.stet, and their terms are in
+src/promises.stet, src/schedule.stet, src/running.stet and src/chasing.stet.
 
 **Proved,** whenever a timeline is worked out:
-- Each run and pass starts when the last of its cues and the action before it have happened, plus
-  its wait. It's only left out if one of those never happens. No cues wait on each other.
-- Players start where they're listed, and stand still between runs. A run goes straight and
-  steadily to each stop at its speed, with each leg's time rounded up to a millisecond. No leg is
-  faster than the player's listed speed.
+- Each run, mark, press and pass starts when the last of its cues has happened and the action before
+  it has ended (or started, if that's a mark or press), plus its wait. It's only left out if one of
+  those never happens. No cues wait on each other.
+- Players start where they're listed, and stand still unless they're running, marking or pressing.
+  A run goes straight and steadily to each stop at its speed, with each leg's time rounded up to a
+  millisecond. No leg or step is faster than the player's listed speed.
+- A marker or presser starts each step where the last one ended. They go straight and steadily
+  toward where their target was a reaction time before it began, as far as their speed and gap
+  allow, rounded down to micrometers. A presser's target goes by the passes kicked by that earlier
+  moment. No step beats the line's speed or ends inside the gap from where they saw the target,
+  unless they were already inside it, and then they stand.
+- A mark or press ends just when the defender's next line starts. If none does, it lasts at least
+  until every run and pass has ended and every kick has been reacted to.
 - At every moment the ball is with exactly one player or traveling between two. It makes just the
   passes in the timeline, apart from a last one that's unreachable, and every pass that starts is
   there.
@@ -97,23 +119,28 @@ The claims are at the top of `resolve` in src/timeline.stet, and src/promises.st
 - The kick that's suggested for a flagged pass is safe in the same sense, and is the gentlest harder
   one that is, in steps of 0.5 m/s up to 25. If none is suggested, none of those is safe.
 
-The last four hold for the finished tracks, with all the runs in them. A suggested kick is judged
-against those same tracks, and not against the play that you'd get by taking it.
+The last four hold for the finished tracks, with all the runs, marks and presses in them. A
+suggested kick is judged against those same tracks, and not against the play that you'd get by
+taking it.
 
 **Checked at run time,** on every call. If one of these checks failed, the program would stop and
 draw nothing. That it never stops like that for a play that can be read is only tested.
 - When a play is refused for its cues, every wait that's part of a circle is named, and no other.
   The search for circles isn't proved, but its answer goes through a check that is.
-- A run is within its player's speed, and doesn't start before their last one has ended.
+- Actions start in order of time, and nothing starts or ends twice.
+- A run, mark or press is within its player's speed, and doesn't start before their last has ended.
+- Only defenders mark or press, and only attackers pass, receive or are marked.
 - A pass is made by whoever has the ball, to somebody else, and not before the last has arrived.
 
 **Only tested,** on examples and on generated plays, which have any slowing, reaction and reach:
 - That the text of a play is read as it's meant. The messages for mistakes are tested on examples.
 - That the ball can't slip past a defender between two milliseconds. src/model.tests works whole
-  plays out again in floats, with none of the program's geometry.
+  plays out again in floats, with none of the program's geometry. It takes a marker's or presser's
+  steps one at a time, from the program's places.
+- Which defenders the report names as a pass arrives, and how far away they are.
 - That a pass is safe when you take its suggested kick and work the play out again.
 - That the SVG shows each player and the ball where they are, and marks each pass by its verdict,
   with no safe arrow over a flagged one and no number over another.
 
 The report's words, the words that name a circle, and the rest of the picture are tested on
-examples alone.
+examples alone. So is speed: test/marking.sh has two full teams mark and press through 500 passes.
