@@ -1,9 +1,15 @@
 # Notes
 
 ## Open questions
-- **Does a presser see a pass that's kicked at 0 s straight away?** No. Until their reaction time has
-  passed they see the play "as it began", which is taken to be before any kick, so they go for the
-  first passer. Otherwise they'd follow that pass sooner than their reaction time allows.
+- **What if a count is too short for the player's speed?** The ticket has them arrive when the time
+  is up, but nobody runs faster than their listed speed, and that rule wins. They run at top speed
+  and arrive late, the report and the picture say so, and `arrives` is when they really get there.
+  It could be a mistake instead, as too high a `speed` is. But after a mark or press the route's
+  length depends on the passes, so taking a suggested kick could then get the play refused.
+- **What if a count's legs can't all be within a millisecond of their shares?** A leg with any
+  length takes whole milliseconds, and no fewer than at top speed, or the player would jump. With
+  several legs of a few millimeters, or a count that's very near top speed, that can use up more
+  than the others can spare. The run still arrives on time, and those others are a little quicker.
 
 ## Rules that must always hold
 1. The ball is always with exactly one player, or traveling between two.
@@ -17,6 +23,8 @@
 8. A defender who marks or presses never jumps, never beats their speed, and never follows their
    target sooner than their reaction time allows.
 9. A suggested kick is still safe when the coach takes it.
+10. A run with a count goes through each of its stops in order, and never jumps.
+11. Whatever waits for such a run goes just when its cue asks, and no sooner.
 
 ## Other rules
 - An unreachable pass isn't played. Runs that are cued on its kick still go, and whatever waits for
@@ -25,6 +33,10 @@
 - Nobody collects a stopped ball, so a pass that dies 0.1 s before its runner comes is unreachable.
 - Players reach their speed and turn at once. A receiver keeps to their run, and doesn't go to meet
   the ball.
+- A run with a count (`in`) sets off from wherever the player is, keeps one pace however slow, and
+  arrives when the time is up. If its route has no length, they stand for the time.
+- A count is too short if the same run at top speed takes longer, with each leg rounded up to a
+  millisecond. So three legs of 1 m at 3 m/s take 1.002 s, and are late for a count of 1.
 - A ball's last fraction of a millisecond doesn't count, so a receiver who's within 0.01 mm of where
   it would stop may be called unreachable.
 - The report rounds a shortfall up to 0.1 m, so a defender who misses by 1 cm is "0.1 m short".
@@ -35,7 +47,8 @@
 - A marker or presser takes steps of 0.1 s, straight toward where their target was a reaction time
   before the step began, and no nearer than the gap. They don't back off if the target comes nearer.
 - A presser's target is the receiver of the latest pass that they've seen kicked, even an
-  unreachable one, or else the first passer.
+  unreachable one, or else the first passer. They don't see a pass that's kicked at 0 s until their
+  reaction time has passed.
 - A defender's next line waits only for a mark or press to start, and ends it by starting, even in
   mid-step. With no next line that starts, it goes on, but it never makes the play longer. One that
   starts after the play is over isn't drawn, and isn't reported as not played.
@@ -48,9 +61,10 @@
 - A flagged pass suggests the gentlest harder kick that's safe, in steps of 0.5 m/s up to 25. That's
   for that pass alone, and taking it changes the times of later ones.
 - These are mistakes, which stop at the first and write no picture: a play with no pass, a pass by
-  someone who hasn't got the ball, to themselves or to a defender, a run, mark or press above the
-  player's speed, a mark or press by an attacker, a mark on a defender, a point off the pitch, a name
-  or a setting given twice, and a cue for something that never happens.
+  someone who hasn't got the ball, to themselves or to a defender, a `speed` above the player's own,
+  a count outside 0.1 to 600 s, a run with both `in` and `speed`, a mark or press by an attacker, a
+  mark on a defender, a point off the pitch, a name or a setting given twice, and a cue for
+  something that never happens.
 - Cues that wait on each other write no picture either. Every such circle is reported, with lines.
 - Settings and players can be on any line. A title takes the rest of its line, even a `#`. Only LF
   or CR LF ends a line, so a title or a comment runs on past a lone CR or a Unicode line separator.
