@@ -71,7 +71,7 @@ pub fn generated_play(starts: [(u8, u8); 5], steps: [Step], may_look_ahead: Bool
     } else {
       run_counts[player] += 1
       stops = step.stops.map(stop => spot_from(stop))
-      :run(Run { stops, speed })
+      :run(Run { stops, pace: :speed(speed) })
     }
 
     number = if step.is_pass {
@@ -183,7 +183,10 @@ fn written_action(play: Play, action: Action) -> Text {
   deed = match action.deed {
     :run(run) => {
       stops = run.stops.map(stop => written_spot(stop)).join(" then ")
-      "run {name} to {stops} speed {decimal(run.speed)}"
+      match run.pace {
+        :speed(speed) => "run {name} to {stops} speed {decimal(speed)}"
+        :count(count) => "run {name} to {stops} in {decimal(count)}"
+      }
     }
     :pass(pass) => "pass {name} to {play.players[pass.receiver].name} kick {decimal(pass.kick)}"
     :chase(chase) => {

@@ -28,9 +28,10 @@ fn runner(play: Play, timeline: Timeline, player: PlayerId) -> Runner {
   var legs = List<Leg>(), at = home
   for id, action in play.actions {
     if action.player == player and action.deed is :run(run) and timeline.span(id).0 is some(time) {
+      :speed(speed) = run.pace else panic("no generated run has a count")
       var start = F64(time)
       for stop in run.stops {
-        duration = (at.gap(place(stop)) / F64(run.speed)).ceil()
+        duration = (at.gap(place(stop)) / F64(speed)).ceil()
         at = place(stop)
         legs.push(Leg { start, duration, to: at })
         start += duration

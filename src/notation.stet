@@ -1,6 +1,7 @@
 // Reads a play from its text. README.md describes the notation.
 import unicode
 import ./geometry { Point, meter }
+import ./pacing { Pace }
 import ./play {
   Action, ActionId, Chase, Event, Pass, Play, Player, PlayerId, Run, Settings, Side, Target,
   ordinal,
@@ -141,14 +142,23 @@ fn Draft.read_run(edit self, edit line: Line) -> Action {
   line.keyword("to")
   var stops: List<Point> = [@read_spot(edit line)]
   while line.eat("then") { stops.push(@read_spot(edit line)) }
-  speed = read_speed(edit line, @players[player])
+  pace = read_pace(edit line, @players[player])
   @run_counts.increment(player)
-  Action {
-    line: line.number,
-    player,
-    deed: :run(Run { stops, speed }),
-    number: @run_counts[player],
+  Action { line: line.number, player, deed: :run(Run { stops, pace }), number: @run_counts[player] }
+}
+
+fn read_pace(edit line: Line, runner: Player) -> Pace {
+  pace: Pace = if line.eat("in") {
+    :count(line.amount(:count))
+  } else {
+    :speed(read_speed(edit line, runner))
   }
+
+  if line.eat(if pace is :count(_) { "speed" } else { "in" }) {
+    fail line.mistake("a run can't have both \"in\" and \"speed\"")
+  }
+
+  pace
 }
 
 fn read_speed(edit line: Line, runner: Player) -> RunSpeed {

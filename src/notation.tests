@@ -19,7 +19,7 @@ test "players, runs and passes are read" {
   play = parse(squad + "run ana to 9,9 then 20,9 speed 3\nPASS Ana TO Ben kick 9 wait 0.4")
   expect play.settings == Settings {}
   expect play.players[2] == Player { name: "Dev", side: :defense, start: spot(10, 12), speed: 4000 }
-  run = Run { stops: [spot(9, 9), spot(20, 9)], speed: 3000 }
+  run = Run { stops: [spot(9, 9), spot(20, 9)], pace: :speed(3000) }
   pass = Pass { receiver: 1, kick: 9000 }
   expect play.actions == [
     Action { line: 4, player: 0, deed: :run(run), number: 1 },
@@ -40,7 +40,7 @@ test "settings and players can come last, in a file from any editor" {
   }
 
   expect play.actions[0].deed == :pass(Pass { receiver: 1, kick: 14_000 })
-  expect play.actions[1].deed == :run(Run { stops: [spot(60, 40)], speed: 5000 })
+  expect play.actions[1].deed == :run(Run { stops: [spot(60, 40)], pace: :speed(5000) })
 }
 
 test "names can be in any script, with any punctuation inside" {
@@ -61,6 +61,37 @@ test "only the player with the ball can pass, and only to a teammate" {
 test "a run can't be faster than its player" {
   expect complaint("run Ana to 1,1 speed 5.5\npass Ana to Ben") == "none"
   expect complaint("run Ana to 1,1 speed 5.501") == "4: Ana can't run faster than 5.5 m/s"
+}
+
+test "a run can have a count in place of a speed" {
+  play = parse(squad + "run Dev to 9,9 then 20,9 IN 2.125 when Ana passes wait 1\npass Ana to Ben")
+  run = Run { stops: [spot(9, 9), spot(20, 9)], pace: :count(2125) }
+  cues: List<Event> = [Event { action: 1, phase: :start }]
+  expect play.actions[0]
+    == Action { line: 4, player: 2, deed: :run(run), number: 1, cues, wait: 1000 }
+}
+
+test "a count is from 0.1 to 600 seconds" {
+  expect complaint("run Ana to 1,1 in {each("0.1", "600")}\npass Ana to Ben") == "none"
+  time = each("0", "0.099", "600.001", "-3")
+  expect complaint("run Ana to 1,1 in {time}")
+    == "4: expected a run's time from 0.1 to 600 s, but found \"{time}\""
+  expect complaint("run Ana to 1,1 in 1.0001")
+    == "4: expected a run's time, as a number with at most 3 decimal places, but found \"1.0001\""
+}
+
+test "a count is only for a run with no speed, and goes before its cues and wait" {
+  expect complaint("run Ana to 1,1 {each("speed 2 in 5", "in 5 speed 2")}")
+    == "4: a run can't have both \"in\" and \"speed\""
+  line = each(
+    "pass Ana to Ben",
+    "mark Dev on Ben",
+    "press Dev",
+    "run Ana to 1,1 in 2",
+    "run Ana to 1,1 wait 1",
+    "run Ana to 1,1 when Ben receives",
+  )
+  expect complaint("{line} in 3") == "4: expected the end of the line, but found \"in\""
 }
 
 test "marks and presses are read, and cues and numbers count runs alone" {

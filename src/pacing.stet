@@ -7,8 +7,51 @@ pub type Count = Int where second / 10 <= it <= 600 * second
 
 pub type Pace = speed(RunSpeed) | count(Count)
 
-// Returns a time for each of the legs. A run has at least one.
+// The least whole number of milliseconds in which `speed` covers each leg.
+spec fn are_at_speed(times: [Time], lengths: [Distance], speed: RunSpeed) -> Bool {
+  times.size == lengths.size
+    and every leg, length in lengths { (times[leg] - 1) * speed < length <= times[leg] * speed }
+}
+
+// No leg is a jump, or faster than the player can run.
+pub spec fn are_possible(times: [Time], lengths: [Distance], top_speed: RunSpeed) -> Bool {
+  times.size == lengths.size and every leg, length in lengths { length <= times[leg] * top_speed }
+}
+
+// Each leg takes its share of the count by its length, to within a millisecond.
+spec fn are_shares(times: [Time], lengths: [Distance], count: Count) -> Bool {
+  whole = lengths.sum()
+  times.size == lengths.size and every leg, length in lengths {
+    (times[leg] - 1) * whole <= count * length <= (times[leg] + 1) * whole
+  }
+}
+
+// The run is on time if the player could be, and otherwise at top speed. Its legs take their shares
+// if any timing that's on time could.
+spec fn keep_count(times: [Time], lengths: [Distance], count: Count, top_speed: RunSpeed) -> Bool {
+  (times.sum() == count or (times.sum() > count and are_at_speed(times, lengths, top_speed)))
+    and every other: List<Time> {
+      if are_possible(other, lengths, top_speed) and other.sum() == count {
+        times.sum() == count
+          and if are_shares(other, lengths, count) { are_shares(times, lengths, count) }
+      }
+    }
+}
+
+pub spec fn keep_pace(times: [Time], lengths: [Distance], pace: Pace, top_speed: RunSpeed) -> Bool {
+  opaque
+  match pace {
+    :speed(speed) => are_at_speed(times, lengths, speed)
+    :count(count) => keep_count(times, lengths, count, top_speed)
+  }
+}
+
+// Returns a time for each of the legs.
 pub fn leg_times(lengths: [Distance], pace: Pace, top_speed: RunSpeed) -> List<Time> {
+  require lengths.size > 0
+  require if pace is :speed(speed) { speed <= top_speed }
+  claim are_possible(result, lengths, top_speed) and keep_pace(result, lengths, pace, top_speed)
+
   match pace {
     :speed(speed) => times_at(lengths, speed)
     :count(count) => times_in(lengths, count, top_speed)

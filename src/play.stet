@@ -1,6 +1,7 @@
 // A play as the coach wrote it, before any times are known.
 import ./ball { KickSpeed, Slowing }
 import ./geometry { Coordinate, Point, Time, meter }
+import ./pacing { Pace }
 import ./threat { Defending }
 import ./track { RunSpeed }
 
@@ -20,7 +21,7 @@ pub type Side = attack | defense
 
 pub data Player { name: Text, side: Side, start: Point, speed: RunSpeed }
 
-pub data Run { stops: List<Point>, speed: RunSpeed }
+pub data Run { stops: List<Point>, pace: Pace }
 pub data Pass { receiver: PlayerId, kick: KickSpeed }
 
 // A marker follows one player, and a presser whoever is getting the ball.

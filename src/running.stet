@@ -1,35 +1,47 @@
 // Puts a run on its player's track.
-import ./geometry { Point, Time, partway }
+import ./geometry { Distance, Point, Time, distance, partway }
+import ./pacing { are_possible, keep_pace, leg_times }
 import ./play { Run }
-import ./track { RunSpeed, Track, agree_until, leg_time, place_at, rests_at_the_end }
+import ./track { Track, agree_until, place_at, rests_at_the_end }
 
-// How long it takes to run from `from` to each of the stops in turn.
-spec fn run_time(from: Point, stops: [Point], speed: RunSpeed) -> Int {
-  claim result >= 0
+// Where the leg to each stop begins.
+spec fn leg_start(from: Point, stops: [Point], leg: Int) -> Point { stops.get(leg - 1) else from }
 
-  last = stops.last() else return 0
-  others = stops[..stops.size - 1]
-  run_time(from, others, speed) + leg_time(others.last() else from, last, speed)
+spec fn are_the_lengths(lengths: [Distance], from: Point, stops: [Point]) -> Bool {
+  lengths.size == stops.size
+    and every leg, stop in stops { lengths[leg] == distance(leg_start(from, stops, leg), stop) }
 }
 
-// Where such a runner is after `elapsed`. Each leg is straight and steady.
-spec fn place_on_run(from: Point, stops: [Point], speed: RunSpeed, elapsed: Int) -> Point {
-  last = stops.last() else return from
-  others = stops[..stops.size - 1]
-  (turn, end) = (run_time(from, others, speed), run_time(from, stops, speed))
-  if elapsed <= turn { return place_on_run(from, others, speed, elapsed) }
-  if elapsed >= end {
-    last
-  } else {
-    partway(others.last() else from, last, elapsed - turn, end - turn)
+// The player goes straight and steadily from a to b, and gets there after `duration`.
+spec fn is_leg(track: Track, a: Point, b: Point, start: Int, duration: Int) -> Bool {
+  place_at(track, start + duration) == b and every moment in start..start + duration {
+    place_at(track, moment) == partway(a, b, moment - start, duration)
   }
 }
 
-// The player sets off at `start` from wherever they are, and makes the run with no pause.
-pub spec fn is_run(track: Track, run: Run, start: Time, end: Time) -> Bool {
+// The player sets off at `start` from wherever they are, and goes to each stop in turn with no
+// pause. `times` says how long each leg takes.
+spec fn is_timed_run(
+  track: Track,
+  run: Run,
+  start: Time,
+  lengths: [Distance],
+  times: [Time],
+) -> Bool {
   from = place_at(track, start)
-  end == start + run_time(from, run.stops, run.speed) and every moment in start..end + 1 {
-    place_at(track, moment) == place_on_run(from, run.stops, run.speed, moment - start)
+  are_the_lengths(lengths, from, run.stops)
+    and are_possible(times, lengths, track.top_speed)
+    and keep_pace(times, lengths, run.pace, track.top_speed)
+    and every leg, stop in run.stops {
+      is_leg(track, leg_start(from, run.stops, leg), stop, start + times[..leg].sum(), times[leg])
+    }
+}
+
+pub spec fn is_run(track: Track, run: Run, start: Time, end: Time) -> Bool {
+  any lengths: List<Distance> {
+    any times: List<Time> {
+      is_timed_run(track, run, start, lengths, times) and end == start + times.sum()
+    }
   }
 }
 
@@ -40,20 +52,14 @@ pub fn follow(edit track: Track, run: Run, start: Time) -> Time {
   claim (old track).end().time <= start and track.end().time == result
   claim is_run(track, run, start, result)
 
-  spec from = track.end().point
+  from = track.end().point
+  lengths: List<Distance> = List.filled_by(
+    run.stops.size,
+    leg => distance(run.stops.get(leg - 1) else from, run.stops[leg]),
+  )
+  times = leg_times(lengths, run.pace, track.top_speed)
   track.stand_until(start)
   proof rests_at_the_end(old track)
-  for done, stop in run.stops {
-    invariant track.end().time == start + run_time(from, run.stops[..done], run.speed)
-    invariant track.end().point == (run.stops[..done].last() else from)
-    invariant every moment in start..track.end().time + 1 {
-      place_at(track, moment) == place_on_run(from, run.stops[..done], run.speed, moment - start)
-    }
-
-    track.run_to(stop, run.speed)
-    proof rests_at_the_end(track)
-    prove run.stops[..done + 1][..done] == run.stops[..done]
-  }
-
+  for leg, stop in run.stops { track.run_for(times[leg], stop) }
   track.end().time
 }

@@ -104,6 +104,31 @@ test "advice allows for a marker who's still moving after the play's own ball ha
   expect timeline.attempts[0].advice == 12_500 and expect_advice_works(play, timeline) == 1
 }
 
+test "a count begins after the run's cue and wait, and what waits for it goes when it's up" {
+  timeline = resolved("""
+    pass Ana to Ben
+    run Cal to 19,5 then 19,15 in 7.5 when Ben receives wait 0.5
+    run Dev to 40,24 in 7.5 when Cal starts 1st
+    run Cal to 19,15 in 0.1
+    pass Ben to Cal when Cal arrives 2nd and Dev arrives
+    """)
+  expect timeline.span(1) == (2500, 10_000) and timeline.span(2) == (2500, 10_000)
+  expect timeline.span(3) == (10_000, 10_100) and timeline.span(4).0 == 10_100
+  expect [2500, 5000, 7500, 10_050].map(time => timeline.tracks[2].position(time))
+    == [spot(16, 1), spot(19, 5), spot(19, 10), spot(19, 15)]
+}
+
+test "a count that's too short from where a mark left the defender is run at top speed" {
+  // It's only a meter from where Eli is listed.
+  timeline = resolved("""
+    defender Eli at 36,10 speed 4
+    mark Eli on Ben speed 3
+    run Eli to 37,10 in 1 wait 2.05
+    pass Ana to Ben when Eli arrives
+    """)
+  expect timeline.span(1) == (2050, 3838) and timeline.span(2) == (3838, 5838)
+}
+
 test "everyone goes just when their cues say" (sketch: Sketch) {
   play = sketch.play()
   timeline = resolve(play) catch _ { return }  // cues.tests checks which plays are refused.
@@ -118,7 +143,8 @@ test "everyone goes just when their cues say" (sketch: Sketch) {
       arrival = end else panic("a run that starts also ends")
       var at = track.position(set_off), length = 0
       for stop in run.stops { length += distance(replace(edit at, stop), stop) }
-      expect 0 <= arrival - set_off - length / run.speed <= run.stops.size
+      :speed(speed) = run.pace else panic("no generated run has a count")
+      expect 0 <= arrival - set_off - length / speed <= run.stops.size
       expect track.position(arrival) == at
     }
   }

@@ -132,12 +132,25 @@ pub fn Track.run_to(edit self, point: Point, speed: RunSpeed) {
       == partway(from.point, point, moment - from.time, @end().time - from.time)
   }
 
+  @run_for(distance(@end().point, point).ceil_div(speed), point)
+}
+
+// Takes `duration` to get to `point`, even if the player is already there.
+pub fn Track.run_for(edit self, duration: Time, point: Point) {
+  spec from = (old self).end()
+
+  proved require distance(@end().point, point) <= @top_speed * duration
+  claim agree_until(old self, self, from.time)
+  claim @end().point == point and @end().time == from.time + duration
+  claim every moment in from.time..@end().time {
+    place_at(self, moment) == partway(from.point, point, moment - from.time, duration)
+  }
+
   last = @end()
-  if point == last.point { return }
-  length = distance(last.point, point)
-  duration = length.ceil_div(speed)
-  proof is_within_longer(last.point, point, length, @top_speed * duration)
-  @head_for(Waypoint { time: last.time + duration, point }, last.time + duration)
+  proof is_within_longer(last.point, point, distance(last.point, point), @top_speed * duration)
+  if duration > 0 {
+    @head_for(Waypoint { time: last.time + duration, point }, last.time + duration)
+  }
 }
 
 pub fn Track.position(self, time: Time) -> Point {

@@ -17,6 +17,7 @@ pub table Quantity | noun: Str             | low: Int | high: Int | unit: Str {
   reaction         | "a reaction time"     | 0        | 5000      | "s"
   reach            | "a reach"             | 0        | 5000      | "m"
   gap              | "a gap"               | 0        | 20_000    | "m"
+  count            | "a run's time"        | 100      | 600_000   | "s"
   wait             | "a wait"              | 0        | 600_000   | "s"
 }
 
