@@ -1,4 +1,4 @@
-// The words in the picture: its legend, and what the report says about each pass.
+// The words in the picture: its legend, and what the report says about each pass and late run.
 import markup
 import unicode
 import unicode/wrapping
@@ -26,6 +26,12 @@ pub fn for_passes(play: Play, timeline: Timeline, width: F64) -> Captions {
     )
     captions.write("note strong {rating.name}", report.headline(play, attempt))
     captions.write("note", report.details(play, attempt).join(" "))
+    captions.height += line_height / 2.0
+  }
+
+  for (heading, sentence) in report.late_runs(play, timeline) {
+    captions.write("note strong unreachable", heading)  // It has the same warning color.
+    captions.write("note", sentence)
     captions.height += line_height / 2.0
   }
 

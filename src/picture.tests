@@ -177,6 +177,24 @@ test "the picture says what the report says" {
     .contains("at 16.0,10.0. Eli is 1.5 m from Ben as it arrives.")
 }
 
+test "a run with a count is drawn just as one at the same pace is" {
+  rest = "when Ben receives\npass Ana to Ben\npass Ben to Cal wait 1"
+  route = "run {each("Cal to 19,5 then 19,15", "Dev to 37,21 then 27,21")}"
+  expect drawn("{route} in 7.5 {rest}") == drawn("{route} speed 2 {rest}")
+}
+
+test "a player who stands for a count has a bar in the chart, and the play waits for them" {
+  svg = drawn("run Cal to 16,1 in 10\npass Ana to Ben")
+  expect svg.contains("<rect class='running attack' x='90' y='70' width='790'")
+  expect attribute(only_line(svg, "y='-17'>Cal<"), "dur") == "12300ms"
+}
+
+test "a late run is drawn at top speed, and says that it's late" {
+  svg = drawn("run Cal to 26,1 in 1\npass Ana to Ben")
+  expect shown_at(only_line(svg, "y='-17'>Cal<"), 1000).0.round() == 21.0 * 22.0
+  expect svg.contains("s run: LATE<") and svg.contains("so it takes 2 s and not 1 s.<")
+}
+
 // How many centimeters a place in the picture is from a point. The pitch is 22 pixels to the meter.
 fn gap(pixels: (F64, F64), point: Point) -> F64 {
   (pixels.0 / 0.22 - F64(point.x) / 1e4).hypot(pixels.1 / 0.22 - F64(point.y) / 1e4)

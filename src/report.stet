@@ -1,6 +1,6 @@
-// Says in words what happens to each pass.
+// Says in words what happens to each pass, and which runs are late.
 import ./geometry { Point, Time, distance, meter, second }
-import ./play { Play }
+import ./play { Play, Run }
 import ./timeline { Attempt, Timeline }
 import ./verdict { Rating }
 import ./words { thousandths }
@@ -69,6 +69,23 @@ pub fn details(play: Play, attempt: Attempt) -> List<Text> {
   sentences
 }
 
+// Returns a headline and a sentence for each run whose count is too short for its player. The times
+// are exact, so that the coach can take the one that's given as the count.
+pub fn late_runs(play: Play, timeline: Timeline) -> List<(Text, Text)> {
+  var late = List<(Text, Text)>()
+  for id, action in play.actions {
+    :run(Run { pace: :count(count), .. }) = action.deed else continue
+    (some(start), some(end)) = timeline.span(id) else continue
+    if end - start == count { continue }
+    player = play.players[action.player]
+    limit = "{player.name} can't run faster than {thousandths(player.speed)} m/s"
+    times = "{thousandths(end - start)} s and not {thousandths(count)} s"
+    late.push(("{play.name_of(id)}: LATE", "{limit}, so it takes {times}."))
+  }
+
+  late
+}
+
 // Names the actions that an unreachable pass prevents.
 pub fn not_played(play: Play, timeline: Timeline) -> List<Text> {
   var names = List<Text>()
@@ -86,6 +103,7 @@ pub fn summary(play: Play, timeline: Timeline) -> Text {
     for sentence in details(play, attempt) { lines.push("  {sentence}") }
   }
 
+  for (heading, sentence) in late_runs(play, timeline) { lines.push("{heading}\n  {sentence}") }
   for name in not_played(play, timeline) { lines.push("{name}: not played") }
   lines.join("\n")
 }
