@@ -3,6 +3,7 @@ import random
 import ./ball { Slowing }
 import ./geometry { Point, meter }
 import ./notation
+import ./pacing { Pace }
 import ./play {
   Action, Chase, Deed, Event, Pass, Phase, Play, Player, Run, Settings, Target, ordinal,
 }
@@ -28,7 +29,8 @@ pub data Step {
   pace: u8,
   cues: [(u8, Phase)?; 2],
   wait: u8,
-  chase: u8? = none,  // It chooses a target, and makes what would be a run a mark or a press.
+  chase: u8? = none,   // It chooses a target, and makes what would be a run a mark or a press.
+  count: u16? = none,  // A run has this in place of a speed. It's often too short.
 }
 
 fn Step.is_chase(self) -> Bool { not @is_pass and @chase is not none }
@@ -71,7 +73,13 @@ pub fn generated_play(starts: [(u8, u8); 5], steps: [Step], may_look_ahead: Bool
     } else {
       run_counts[player] += 1
       stops = step.stops.map(stop => spot_from(stop))
-      :run(Run { stops, pace: :speed(speed) })
+      pace: Pace = if step.count is some(count) {
+        :count(100 + count % 20_000)
+      } else {
+        :speed(speed)
+      }
+
+      :run(Run { stops, pace })
     }
 
     number = if step.is_pass {
@@ -120,6 +128,16 @@ pub fn chasing_sketch(seed: Int) -> Sketch {
   for _ in 0..4 {
     step = Step { ..seeded_step(edit rng), is_pass: false, chase: byte(edit rng) }
     sketch.steps.insert(rng.below(sketch.steps.size + 1), step)
+  }
+
+  sketch
+}
+
+// The same again, with counts for most of its runs.
+pub fn counting_sketch(seed: Int) -> Sketch {
+  var sketch = chasing_sketch(seed), rng = random.new(u64(seed + 2_000_000))
+  for edit step in sketch.steps {
+    if rng.below(4) > 0 { step.count = u16(rng.below(20_000)) }
   }
 
   sketch

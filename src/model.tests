@@ -1,9 +1,10 @@
 // Checks whole plays against README.md's words, worked out again in floats. It takes each action's
 // start from the timeline, and uses none of the code for tracks, the ball or verdicts. A chase is
-// checked a step at a time, from the program's places, so that roundings don't add up.
-import ./fixtures { Sketch, chasing_sketch, seeded_sketch }
+// checked a step at a time, from the program's places, so that roundings don't add up. A count
+// leaves a millisecond's choice for each leg, so the program's choice is checked and then used.
+import ./fixtures { Sketch, chasing_sketch, counting_sketch, seeded_sketch }
 import ./geometry { Point }
-import ./play { ActionId, Chase, Play, PlayerId }
+import ./play { ActionId, Chase, Play, PlayerId, Run }
 import ./timeline { Attempt, Timeline, resolve }
 import ./verdict { Rating, Threat }
 
@@ -28,14 +29,14 @@ fn runner(play: Play, timeline: Timeline, player: PlayerId) -> Runner {
   var legs = List<Leg>(), at = home
   for id, action in play.actions {
     if action.player == player and action.deed is :run(run) and timeline.span(id).0 is some(time) {
-      :speed(speed) = run.pace else panic("no generated run has a count")
       var start = F64(time)
-      for stop in run.stops {
-        duration = (at.gap(place(stop)) / F64(speed)).ceil()
-        at = place(stop)
+      for leg, duration in durations(play, timeline, id, run, at) {
+        at = place(run.stops[leg])
         legs.push(Leg { start, duration, to: at })
         start += duration
       }
+
+      expect timeline.span(id).1.map(end => F64(end)) == start
     }
 
     if action.player == player and action.deed is :chase(chase) {
@@ -45,6 +46,29 @@ fn runner(play: Play, timeline: Timeline, player: PlayerId) -> Runner {
   }
 
   Runner { home, legs }
+}
+
+// How long each leg of a run that starts takes.
+fn durations(play: Play, timeline: Timeline, id: ActionId, run: Run, from: Place) -> List<F64> {
+  player = play.actions[id].player
+  places = [from] + run.stops.map(stop => place(stop))
+  lengths = List.filled_by(run.stops.size, leg => places[leg].gap(places[leg + 1]))
+  speed = if run.pace is :speed(given) { given } else { play.players[player].speed }
+  at_speed = lengths.map(length => (length / F64(speed)).ceil())
+  :count(count) = run.pace else return at_speed
+  if at_speed.sum() > F64(count) { return at_speed }
+  if lengths.sum() == 0.0 { return [F64(count)] }
+
+  var time = timeline.span(id).0 else panic("it starts"), found = List<F64>()
+  for leg, length in lengths {
+    began = time
+    while place(timeline.tracks[player].position(time)) != places[leg + 1] { time += 1 }
+    found.push(F64(time - began))
+    expect (found[leg] - F64(count) * length / lengths.sum()).abs() <= 1.0
+  }
+
+  expect found.sum() == F64(count)
+  found
 }
 
 // When a chase starts and ends, if it starts.
@@ -263,4 +287,21 @@ test "plays with marks and presses agree with the model, whatever their verdicts
   }
 
   expect Rating.all.all(rating => (ratings.get(rating) else 0) >= 25) and escorted >= 50
+}
+
+test "plays with counts agree with the model, whether or not their runs are late" {
+  var ratings = Map<Rating, Int>(), on_time = 0, late = 0
+  for seed in 0..150 {
+    play = counting_sketch(seed).play()
+    timeline = resolve(play)
+    expect_agreement(play, timeline)
+    for attempt in timeline.attempts { ratings.increment(attempt.verdict.rating()) }
+    for id, action in play.actions {
+      :run(Run { pace: :count(count), .. }) = action.deed else continue
+      (some(start), some(end)) = timeline.span(id) else continue
+      if end - start == count { on_time += 1 } else { late += 1 }
+    }
+  }
+
+  expect Rating.all.all(rating => (ratings.get(rating) else 0) >= 25) and min(on_time, late) >= 50
 }

@@ -1,5 +1,5 @@
 import ./browser { attribute, numbers, shown_at }
-import ./fixtures { Sketch, chasing_sketch, seeded_sketch, team }
+import ./fixtures { Sketch, chasing_sketch, counting_sketch, seeded_sketch, team }
 import ./geometry { Point, between }
 import ./notation
 import ./play { ordinal }
@@ -207,7 +207,7 @@ fn only_line(svg: Str, with_text: Str) -> Text {
 
 test "the finished picture has each named player and the ball in place at every event" {
   seed = each(0..40)
-  play = each(seeded_sketch(seed), chasing_sketch(seed)).play()
+  play = each(seeded_sketch(seed), chasing_sketch(seed), counting_sketch(seed)).play()
   timeline = resolve(play)
   svg = draw(play, timeline)
   ball = only_line(svg, "class='ball' r='7'/><path")

@@ -1,7 +1,8 @@
 import ./ball { Kick }
-import ./fixtures { Sketch, chasing_sketch, needs_of, seeded_sketch, spot, team }
+import ./fixtures { Sketch, chasing_sketch, counting_sketch, needs_of, seeded_sketch, spot, team }
 import ./geometry { Point, distance }
 import ./notation
+import ./play { Run }
 import ./possession { Transfer }
 import ./words { thousandths }
 
@@ -143,8 +144,13 @@ test "everyone goes just when their cues say" (sketch: Sketch) {
       arrival = end else panic("a run that starts also ends")
       var at = track.position(set_off), length = 0
       for stop in run.stops { length += distance(replace(edit at, stop), stop) }
-      :speed(speed) = run.pace else panic("no generated run has a count")
-      expect 0 <= arrival - set_off - length / speed <= run.stops.size
+      (speed, count): (Int, Int) = match run.pace {
+        :speed(given) => (given, 0)
+        :count(given) => (track.top_speed, given)
+      }
+
+      expect arrival - set_off >= max(count, length / speed)
+      expect arrival - set_off <= max(count, length / speed + run.stops.size)
       expect track.position(arrival) == at
     }
   }
@@ -204,6 +210,36 @@ test "the advice works in plays with marks and presses" {
   }
 
   expect taken >= 50
+}
+
+test "the advice works in plays with counts" {
+  var taken = 0
+  for seed in 0..150 {
+    play = counting_sketch(seed).play()
+    taken += expect_advice_works(play, resolve(play))
+  }
+
+  expect taken >= 50
+}
+
+test "a run with a count goes through its stops in order, and never jumps or beats top speed" {
+  play = counting_sketch(each(0..40)).play()
+  timeline = resolve(play)
+  for id, action in play.actions {
+    :run(Run { stops, pace: :count(_) }) = action.deed else continue
+    (some(start), some(end)) = timeline.span(id) else continue
+    track = timeline.tracks[action.player]
+    var reached = 0
+    for time in start..=end {
+      at = track.position(time)
+      while stops.get(reached) == at { reached += 1 }
+
+      // Positions between waypoints are rounded to the micrometer.
+      expect distance(track.position(max(time - 1, 0)), at) <= track.top_speed + 2
+    }
+
+    expect reached == stops.size
+  }
 }
 
 test "a defender who marks or presses never jumps or beats that line's speed" {
