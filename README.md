@@ -9,12 +9,13 @@ the risky passes highlighted. Open the SVG in any web browser.
     tmp/main examples/overlap.play -o overlap.svg    # the last pass is risky
     tmp/main examples/too-early.play > early.svg     # the second pass is unreachable
     tmp/main examples/decoy.play -o decoy.svg        # a run pulls a marker out of the lane
+    tmp/main examples/on-three.play -o three.svg     # two runners arrive on the same count
     tmp/main examples/stuck.play                     # two cues wait on each other
 
 A report on each pass goes to standard error, and `-` reads the play from standard input. The exit
-code is 0 if the play was drawn, even with flagged passes, 1 for a mistake in the play, 2 for a bad
-option, a play that can't be read or an `-o` that would overwrite it, and 3 if the SVG couldn't be
-written.
+code is 0 if the play was drawn, even with flagged passes or late runs, 1 for a mistake in the play,
+2 for a bad option, a play that can't be read or an `-o` that would overwrite it, and 3 if the SVG
+couldn't be written.
 
 ## Writing a play
 
@@ -45,6 +46,7 @@ left corner. A name is one word, case doesn't matter, and `# ` starts a comment.
 | `player NAME at X,Y speed S` | Where a player starts, and their top speed (0.1 to 15). |
 | `defender NAME at X,Y speed S` | The same, for an opponent. Defenders can have runs too. |
 | `run NAME to X,Y [then X,Y]... [speed S]` | A run, at top speed unless you give a slower one. A player who has the ball takes it along. |
+| `run NAME to X,Y [then X,Y]... in SECONDS` | A run with a count: it takes that long (0.1 to 600). It can't have a `speed` too. |
 | `pass NAME to NAME [kick S]` | A pass. The ball starts with whoever makes the first one. |
 | `mark NAME on NAME [gap D] [speed S]` | A defender follows an attacker, no nearer than the gap (0 to 20, or else 1.5). Speed is as for a run. |
 | `press NAME [gap D] [speed S]` | The same, but the defender follows the receiver of the latest pass, or at first the passer. |
@@ -56,6 +58,19 @@ wait counts from the moment that it would otherwise start.
 
 A cue is `NAME receives`, `NAME passes`, `NAME starts` (a run) or `NAME arrives` (at the end of
 one). If that happens more than once, say which, as in `when Ben receives 2nd`.
+
+To say "be at the cone in three", give a run a count with `in`, before any `when` and `wait`:
+
+    run Ben to 21,3 then 28,7 in 3 when Ana receives
+
+The count begins when the run starts. The player sets off from wherever they are, keeps one steady
+pace over the whole route, and arrives when the time is up. If the route has no length, they stand
+for the time. Nobody runs faster than their listed speed, so if the count is too short they go at
+top speed and arrive late. Whatever waits for them to arrive goes later too, and the report and the
+picture say how long the run takes:
+
+    Ben's run: LATE
+      Ben can't run faster than 6 m/s, so it takes 2.523 s and not 2 s.
 
 A mark or press has no end of its own. The defender's next line waits only for it to start, and ends
 it by starting, so this marks for two seconds and then runs from wherever that left Dev:

@@ -87,6 +87,7 @@ test "a missing file or operand exits with 2" with scenarios {
 const overlap: Str = embed "../examples/overlap.play"
 const too_early: Str = embed "../examples/too-early.play"
 const decoy: Str = embed "../examples/decoy.play"
+const on_three: Str = embed "../examples/on-three.play"
 const stuck: Str = embed "../examples/stuck.play"
 
 fn headlines(play: Str) -> List<Text> {
@@ -111,6 +112,8 @@ test "each example shows what README.md says it does" with scenarios {
     expect headlines(decoy) == ["pass 1 (Ana to Cal): safe"]
     expect run_command("-", input: decoy.replace("run Ben", "# run Ben")).stderr
       .contains("Dev can cut it out")
+    expect headlines(on_three) == ["pass 1 (Ana to Cal): safe"]
+    expect run_command("-", input: on_three).stderr.contains("Kicked at 3.00 s")
     expect headlines(stuck) == ["passes: these cues wait on each other:"]
   })
 }
