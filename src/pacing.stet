@@ -1,4 +1,6 @@
 // Works out how long each leg of a run takes.
+part proofs/pacing
+
 import ./geometry { Distance, Time, second }
 import ./track { RunSpeed }
 
@@ -60,13 +62,22 @@ pub fn leg_times(lengths: [Distance], pace: Pace, top_speed: RunSpeed) -> List<T
 
 // Each is rounded up, so the player is never faster than `speed`.
 fn times_at(lengths: [Distance], speed: RunSpeed) -> List<Time> {
+  claim are_at_speed(result, lengths, speed)
+
   lengths.map(length => length.ceil_div(speed))
 }
 
 // Shares the count out by length. If it's too short, the run is at top speed and takes longer.
 fn times_in(lengths: [Distance], count: Count, top_speed: RunSpeed) -> List<Time> {
+  proved require lengths.size > 0
+  claim are_possible(result, lengths, top_speed) and keep_count(result, lengths, count, top_speed)
+
   quickest = times_at(lengths, top_speed)
-  if quickest.sum() >= count { return quickest }
+  if quickest.sum() >= count {
+    proof top_speed_is_best(quickest, lengths, count, top_speed)
+    return quickest
+  }
+
   whole = lengths.sum()
   if whole == 0 { return [count] + quickest[1..] }
 
@@ -75,16 +86,30 @@ fn times_in(lengths: [Distance], count: Count, top_speed: RunSpeed) -> List<Time
   longest: List<Time> = lengths.map(length => (count * length).ceil_div(whole))
   close: List<Time> = List.filled_by(lengths.size, leg => max(quickest[leg], longest[leg] - 1))
   shortest = if close.sum() <= count { close } else { quickest }
-  steadiest(lengths, count, shortest, longest)
+  proof shares_are_enough(quickest, longest, lengths, count, top_speed)
+  proof close_is_least(close, quickest, longest, lengths, count, top_speed)
+  times = steadiest(lengths, count, shortest, longest)
+  prove are_possible(times, lengths, top_speed)
+  prove if close.sum() <= count { are_shares(times, lengths, count) }
+  times
 }
 
 // Ends each leg as near as it can to when one steady pace would. It keeps each between its shortest
 // and longest, and leaves the later ones a time that they can fill.
 fn steadiest(lengths: [Distance], count: Count, shortest: [Time], longest: [Time]) -> List<Time> {
+  proved require shortest.size == lengths.size and are_no_longer(shortest, longest)
+  proved require shortest.sum() <= count <= longest.sum()
+  claim are_no_longer(shortest, result) and are_no_longer(result, longest) and result.sum() == count
+
   whole = lengths.sum()
   var times = List<Time>(), covered = 0, left: Int = count
   var least_after = shortest.sum(), most_after = longest.sum()
   for leg, length in lengths {
+    invariant least_after == shortest[leg..].sum() and most_after == longest[leg..].sum()
+    invariant least_after <= left <= most_after and times.sum() + left == count
+    invariant times.size == leg
+      and every done in 0..leg { shortest[done] <= times[done] <= longest[done] }
+
     covered += length
     least_after -= shortest[leg]
     most_after -= longest[leg]

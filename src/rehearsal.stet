@@ -11,7 +11,7 @@ import ./play {
   ActionId, Chase, Event, Pass, Play, PlayerId, Run, are_the_previous, end_of, start_of,
 }
 import ./possession { Kicked, Possession, Transfer }
-import ./running { follow, is_run }
+import ./running { follow, is_run, run_ignores_the_future }
 import ./schedule { Schedule, adds_event, keeps_to_cues }
 import ./timeline { has_listed_speeds, is_given_up_at, is_moving, only_moves_when_told, outlasts }
 import ./track { Track, agree_until, place_at, rests_at_the_end }

@@ -60,6 +60,46 @@ pub fn follow(edit track: Track, run: Run, start: Time) -> Time {
   times = leg_times(lengths, run.pace, track.top_speed)
   track.stand_until(start)
   proof rests_at_the_end(old track)
-  for leg, stop in run.stops { track.run_for(times[leg], stop) }
+  for leg, stop in run.stops {
+    invariant track.end().time == start + times[..leg].sum()
+    invariant track.end().point == leg_start(from, run.stops, leg)
+    invariant agree_until(old track, track, start) and place_at(track, start) == from
+    invariant every done in 0..leg {
+      start + times[..done].sum() + times[done] <= track.end().time
+    }
+
+    invariant every done in 0..leg {
+      is_leg(
+        track,
+        leg_start(from, run.stops, done),
+        run.stops[done],
+        start + times[..done].sum(),
+        times[done],
+      )
+    }
+
+    track.run_for(times[leg], stop)
+    proof rests_at_the_end(track)
+  }
+
+  prove is_timed_run(track, run, start, lengths, times)
   track.end().time
+}
+
+// Where the player goes after a run doesn't matter.
+pub proof fn run_ignores_the_future(a: Track, b: Track, run: Run, start: Time, end: Time) {
+  require is_run(a, run, start, end), agree_until(a, b, end)
+  claim is_run(b, run, start, end)
+
+  prove every lengths: List<Distance> {
+    every times: List<Time> {
+      if is_timed_run(a, run, start, lengths, times) and end == start + times.sum() {
+        is_timed_run(b, run, start, lengths, times)
+      }
+    }
+  } by {
+    prove every leg in 0..times.size {
+      0 <= times[..leg].sum() and times[..leg].sum() + times[leg] <= times.sum()
+    }
+  }
 }
