@@ -105,6 +105,7 @@ fn steadiest(lengths: [Distance], count: Count, shortest: [Time], longest: [Time
   var times = List<Time>(), covered = 0, left: Int = count
   var least_after = shortest.sum(), most_after = longest.sum()
   for leg, length in lengths {
+    // What's left of the count is always a time that the legs to come can fill.
     invariant least_after == shortest[leg..].sum() and most_after == longest[leg..].sum()
     invariant least_after <= left <= most_after and times.sum() + left == count
     invariant times.size == leg

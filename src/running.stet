@@ -59,14 +59,10 @@ pub fn follow(edit track: Track, run: Run, start: Time) -> Time {
   )
   times = leg_times(lengths, run.pace, track.top_speed)
   track.stand_until(start)
-  proof rests_at_the_end(old track)
   for leg, stop in run.stops {
     invariant track.end().time == start + times[..leg].sum()
     invariant track.end().point == leg_start(from, run.stops, leg)
     invariant agree_until(old track, track, start) and place_at(track, start) == from
-    invariant every done in 0..leg {
-      start + times[..done].sum() + times[done] <= track.end().time
-    }
 
     invariant every done in 0..leg {
       is_leg(

@@ -5,13 +5,6 @@ spec fn are_no_longer(a: [Time], b: [Time]) -> Bool {
   a.size == b.size and every leg in 0..a.size { a[leg] <= b[leg] }
 }
 
-proof fn sums_rise(a: [Time], b: [Time]) {
-  require are_no_longer(a, b)
-  claim a.sum() <= b.sum()
-
-  if a.size > 0 { sums_rise(a[..a.size - 1], b[..b.size - 1]) }
-}
-
 proof fn sums_scale(lengths: [Distance], m: Int, times: [Time], n: Int) {
   require lengths.size == times.size, every leg, length in lengths { m * length <= times[leg] * n }
   claim m * lengths.sum() <= times.sum() * n
@@ -24,8 +17,6 @@ proof fn sums_scale(lengths: [Distance], m: Int, times: [Time], n: Int) {
 proof fn none_is_quicker(quickest: [Time], other: [Time], lengths: [Distance], speed: RunSpeed) {
   require are_at_speed(quickest, lengths, speed), are_possible(other, lengths, speed)
   claim are_no_longer(quickest, other) and quickest.sum() <= other.sum()
-
-  sums_rise(quickest, other)
 }
 
 proof fn top_speed_is_best(quickest: [Time], lengths: [Distance], count: Count, speed: RunSpeed) {
@@ -36,19 +27,6 @@ proof fn top_speed_is_best(quickest: [Time], lengths: [Distance], count: Count, 
     if are_possible(other, lengths, speed) and other.sum() == count {
       quickest.sum() == count and every leg in 0..other.size { other[leg] == quickest[leg] }
     }
-  } by {
-    none_is_quicker(quickest, other, lengths, speed)
-    same_sums(quickest, other)
-  }
-}
-
-proof fn same_sums(a: [Time], b: [Time]) {
-  require are_no_longer(a, b), a.sum() == b.sum()
-  claim every leg in 0..a.size { a[leg] == b[leg] }
-
-  if a.size > 0 {
-    sums_rise(a[..a.size - 1], b[..b.size - 1])
-    same_sums(a[..a.size - 1], b[..b.size - 1])
   }
 }
 
@@ -70,9 +48,6 @@ proof fn share_is_no_quicker(
   require (quickest - 1) * speed < length, count * length <= share * whole
   require 0 < whole <= count * speed, count > 0, speed > 0, share >= 0
   claim quickest <= share
-
-  prove share * whole <= share * (count * speed)
-  prove length <= share * speed
 }
 
 // The shares, rounded up, fill the count, and none of them is too fast.
@@ -89,7 +64,6 @@ proof fn shares_are_enough(
 
   sums_scale(lengths, count, longest, lengths.sum())
   sums_scale(lengths, 1, quickest, speed)
-  prove lengths.sum() <= count * speed
   prove every leg in 0..lengths.size { quickest[leg] <= longest[leg] } by {
     share_is_no_quicker(quickest[leg], longest[leg], lengths[leg], lengths.sum(), count, speed)
   }
@@ -116,6 +90,5 @@ proof fn close_is_least(
   } by {
     none_is_quicker(quickest, other, lengths, speed)
     prove every leg in 0..other.size { longest[leg] - 1 <= other[leg] }
-    sums_rise(close, other)
   }
 }

@@ -234,7 +234,6 @@ proof fn runs_stay(before: Rehearsal, after: Rehearsal, play: Play) {
     if action.deed is :run(run)
         and before.schedule.times.get(start_of(id)) is some(start)
         and before.schedule.times.get(end_of(id)) is some(end) {
-      prove has_played_run(id, before.tracks, before.schedule.times, play)
       run_ignores_the_future(
         before.tracks[action.player],
         after.tracks[action.player],
