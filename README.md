@@ -103,15 +103,19 @@ reach of the ball no later than the receiver does. Otherwise it's **safe**.
 The proofs start from a play that has been read, and end at its finished timeline: each player's
 track, the ball's passes, the verdicts and the times. They're in whole milliseconds and micrometers.
 The claims are at the top of `resolve` in src/timeline.stet, and their terms are in
-src/promises.stet, src/schedule.stet, src/running.stet and src/chasing.stet.
+src/promises.stet, src/schedule.stet, src/running.stet, src/pacing.stet and src/chasing.stet.
 
 **Proved,** whenever a timeline is worked out:
 - Each run, mark, press and pass starts when the last of its cues has happened and the action before
   it has ended (or started, if that's a mark or press), plus its wait. It's only left out if one of
   those never happens. No cues wait on each other.
 - Players start where they're listed, and stand still unless they're running, marking or pressing.
-  A run goes straight and steadily to each stop at its speed, with each leg's time rounded up to a
-  millisecond. No leg or step is faster than the player's listed speed.
+  A run sets off from wherever its player is, and goes straight and steadily to each stop in order,
+  with no pause between legs. No leg or step is a jump, or faster than the player's listed speed.
+- A run with a speed keeps to it, with each leg's time rounded up to a millisecond. A run with a
+  count ends just when that's up, unless no legs of whole milliseconds could get the player there
+  within their speed, and then it's at top speed. Each of its legs is within a millisecond of its
+  share by length, whenever any such timing that's on time could be.
 - A marker or presser starts each step where the last one ended. They go straight and steadily
   toward where their target was a reaction time before it began, as far as their speed and gap
   allow, rounded down to micrometers. A presser's target goes by the passes kicked by that earlier
@@ -143,7 +147,8 @@ draw nothing. That it never stops like that for a play that can be read is only 
 - When a play is refused for its cues, every wait that's part of a circle is named, and no other.
   The search for circles isn't proved, but its answer goes through a check that is.
 - Actions start in order of time, and nothing starts or ends twice.
-- A run, mark or press is within its player's speed, and doesn't start before their last has ended.
+- A run, mark or press doesn't ask for a `speed` above its player's, or start before their last has
+  ended. A run has at least one stop.
 - Only defenders mark or press, and only attackers pass, receive or are marked.
 - A pass is made by whoever has the ball, to somebody else, and not before the last has arrived.
 
@@ -151,11 +156,14 @@ draw nothing. That it never stops like that for a play that can be read is only 
 - That the text of a play is read as it's meant. The messages for mistakes are tested on examples.
 - That the ball can't slip past a defender between two milliseconds. src/model.tests works whole
   plays out again in floats, with none of the program's geometry. It takes a marker's or presser's
-  steps one at a time, from the program's places.
+  steps one at a time, from the program's places, and checks and then uses the program's leg times
+  for a run with a count.
 - Which defenders the report names as a pass arrives, and how far away they are.
 - That a pass is safe when you take its suggested kick and work the play out again.
 - That the SVG shows each player and the ball where they are, and marks each pass by its verdict,
   with no safe arrow over a flagged one and no number over another.
 
-The report's words, the words that name a circle, and the rest of the picture are tested on
-examples alone. So is speed: test/marking.sh has two full teams mark and press through 500 passes.
+The report's words, which runs it calls late, the words that name a circle, and the rest of the
+picture are tested on examples alone. So is that a count's roundings don't add up along a route, and
+so is speed: test/marking.sh has two full teams mark and press through 500 passes, and
+test/counts.sh has routes of 200,000 stops.
