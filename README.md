@@ -100,70 +100,74 @@ reach of the ball no later than the receiver does. Otherwise it's **safe**.
 
 ## What's proved, and what's tested
 
-The proofs start from a play that has been read, and end at its finished timeline: each player's
-track, the ball's passes, the verdicts and the times. They're in whole milliseconds and micrometers.
-The claims are at the top of `resolve` in src/timeline.stet, and their terms are in
-src/promises.stet, src/schedule.stet, src/running.stet, src/pacing.stet and src/chasing.stet.
+The proofs cover working a play out: where everyone goes and when, and each pass's verdict. They
+don't cover reading the play's text, or writing the report and the picture. Times are in whole
+milliseconds, and places in whole micrometers.
 
-**Proved,** whenever a timeline is worked out:
-- Each run, mark, press and pass starts when the last of its cues has happened and the action before
-  it has ended (or started, if that's a mark or press), plus its wait. It's only left out if one of
-  those never happens. No cues wait on each other.
+**Proved,** for every play that's drawn:
+- Each run, mark, press and pass starts just when its cues, its turn and its wait say. It's only
+  left out if something that it waits for never happens. No cues wait on each other.
 - Players start where they're listed, and stand still unless they're running, marking or pressing.
-  A run sets off from wherever its player is, and goes straight and steadily to each stop in order,
-  with no pause between legs. No leg or step is a jump, or faster than the player's listed speed.
-- A run with a speed keeps to it, with each leg's time rounded up to a millisecond. A run with a
-  count ends just when that's up, unless no legs of whole milliseconds could get the player there
-  within their speed, and then it's at top speed. Each of its legs is within a millisecond of its
-  share by length, whenever any such timing that's on time could be.
-- A marker or presser starts each step where the last one ended. They go straight and steadily
-  toward where their target was a reaction time before it began, as far as their speed and gap
-  allow, rounded down to micrometers. A presser's target goes by the passes kicked by that earlier
-  moment. No step beats the line's speed or ends inside the gap from where they saw the target,
-  unless they were already inside it, and then they stand.
+  Nobody jumps, or goes faster than their listed speed.
+- A run sets off from wherever its player is, and goes to each stop in order with no pause. Each
+  leg, from one stop to the next, is straight and steady. A run with a speed keeps to it, with each
+  leg's time rounded up to a millisecond.
+- A run with a count ends just when the count is up. The exception is when it would take longer even
+  at top speed, with its legs rounded up in the same way. Then it's run at top speed.
+- A count is shared among the legs by their lengths, to within a millisecond each, if that can be
+  done on time and within the player's speed. NOTES.md says when it can't.
+- Each step of a marker or presser goes straight toward where their target was a reaction time
+  before it began, as far as that line's speed and gap allow. A presser's target is the receiver of
+  the latest pass kicked by that earlier moment, or else the first passer. The gap is measured from
+  where they saw the target. They never step inside it, and they stand if they're already inside.
 - A mark or press ends just when the defender's next line starts. If none does, it lasts at least
-  until every run and pass has ended and every kick has been reacted to.
-- At every moment the ball is with exactly one player or traveling between two. It makes just the
-  passes in the timeline, apart from a last one that's unreachable, and every pass that starts is
-  there.
-- A pass leaves from where its passer is, at the speed that the play gives. It rolls straight and
-  slows steadily, and arrives where its receiver is, at the first millisecond when it can. It's
-  flagged as unreachable exactly when there's no such millisecond.
-- A pass is called safe exactly when it arrives and no defender can touch it at any millisecond of
-  its flight. A risky one names every defender who can and nobody else, each once, at their first
-  chance and with where they set off from, soonest first. Reach is stretched by the hair that
-  NOTES.md describes.
-- For a safe pass, the defender who's said to come nearest falls short by just the distance in the
-  timeline, and no defender comes nearer at any millisecond. One is named whenever the play has any.
-- The kick that's suggested for a flagged pass is safe in the same sense, and is the gentlest harder
-  one that is, in steps of 0.5 m/s up to 25. If none is suggested, none of those is safe.
+  until every run and pass has ended, and every kick has been reacted to.
+- At every moment the ball is with exactly one player or traveling between two. Every pass that
+  starts gets a verdict. The ball makes just those passes, apart from a last one that's unreachable.
+- A pass leaves from where its passer is, at the speed that the play gives. It rolls straight, slows
+  steadily, and meets its receiver at the first millisecond when it can. It's called unreachable
+  exactly when it would stop before it could.
+- A pass is called safe exactly when it arrives, and no defender can reach the ball at any
+  millisecond on the way. To allow for the moments in between, reach is stretched a little: by under
+  0.2 mm at the defaults, and by 3.3 cm at most.
+- A risky pass names each defender who can reach it, once, and nobody else. It gives their first
+  chance and where they set off from, soonest first.
+- If the play has defenders, a safe pass names the one who comes nearest, and by how much they miss.
+- A suggested kick is the gentlest harder one that would be safe if everyone moved just as they do
+  now, in steps of 0.5 m/s up to 25. If a flagged pass has no suggestion, none of those would be.
+  Taking a suggestion changes the times of later passes, and can make one of them risky.
 
-The last four hold for the finished tracks, with all the runs, marks and presses in them. A
-suggested kick is judged against those same tracks, and not against the play that you'd get by
-taking it.
-
-**Checked at run time,** on every call. If one of these checks failed, the program would stop and
-draw nothing. That it never stops like that for a play that can be read is only tested.
-- When a play is refused for its cues, every wait that's part of a circle is named, and no other.
-  The search for circles isn't proved, but its answer goes through a check that is.
+**Checked at run time,** for every play. If one of these checks failed, the program would stop and
+draw nothing.
+- When a play is refused because cues wait on each other, every wait that's part of such a circle is
+  named, and no other. The search for circles isn't proved, but its answer goes through a check that
+  is.
 - Actions start in order of time, and nothing starts or ends twice.
 - A run, mark or press doesn't ask for a `speed` above its player's, or start before their last has
   ended. A run has at least one stop.
 - Only defenders mark or press, and only attackers pass, receive or are marked.
 - A pass is made by whoever has the ball, to somebody else, and not before the last has arrived.
 
-**Only tested,** on examples and on generated plays, which have any slowing, reaction and reach:
-- That the text of a play is read as it's meant. The messages for mistakes are tested on examples.
-- That the ball can't slip past a defender between two milliseconds. src/model.tests works whole
-  plays out again in floats, with none of the program's geometry. It takes a marker's or presser's
-  steps one at a time, from the program's places, and checks and then uses the program's leg times
-  for a run with a count.
-- Which defenders the report names as a pass arrives, and how far away they are.
+**Only tested,** on examples and on small generated plays with any slowing, reaction and reach:
+- That the text is read as it's meant, including which run or pass a cue such as `Ben receives 2nd`
+  stands for.
+- That a play that can be read never fails one of the checks above, or crashes the program.
+- That the ball can't slip past a defender between two milliseconds.
+- Which markers and pressers the report names as a pass arrives, and how far away they are.
 - That a pass is safe when you take its suggested kick and work the play out again.
 - That the SVG shows each player and the ball where they are, and marks each pass by its verdict,
   with no safe arrow over a flagged one and no number over another.
 
-The report's words, which runs it calls late, the words that name a circle, and the rest of the
-picture are tested on examples alone. So is that a count's roundings don't add up along a route, and
-so is speed: test/marking.sh has two full teams mark and press through 500 passes, and
-test/counts.sh has routes of 200,000 stops.
+**Only tested on examples:**
+- The words and rounded numbers in the report, including which runs it calls late and how far short
+  an unreachable pass falls.
+- The messages for mistakes and for circles of cues, and the rest of the picture.
+- That the roundings of a count's legs don't add up along a long route.
+- The program's speed. test/marking.sh has two full teams mark and press through 500 passes, and
+  test/counts.sh has routes of 200,000 stops.
+
+The claims are at the top of `resolve` in src/timeline.stet, and their terms are in
+src/promises.stet, src/schedule.stet, src/running.stet, src/pacing.stet, src/chasing.stet and
+src/verdict.stet. src/model.tests works generated plays out again in floats, with none of the
+program's geometry. It checks and then uses the program's leg times for a count, and takes each step
+of a marker or presser from where the program put them.
