@@ -61,3 +61,58 @@ NOTES.md allows the first four, but they could mislead a coach. Each play here b
 
 The other gaps that NOTES.md names did no harm. After three legs of 1 mm, a long leg was 2.4 ms
 under its share, and the run was on time.
+
+## 2027-01-07, a second look
+
+**No bug was found.** This review went where the one above didn't.
+
+### What was tried
+- 300 random plays were animated in Chromium, and paused at each kick, reception and interception.
+  The ball, the passer, the receiver, the defender's growing circle and the chart's playhead were
+  where the report says, to within its rounding. Ghosts showed on time, and no text left the page.
+- 1,500 random plays were each written again with their lines mixed up and in capitals, turned half
+  around, and with one more defender. The first gave the same lines in the report, and the second
+  the same verdicts. The defender changed no pass's times, and made none safer. In the 514 with a
+  late run, the report's time was taken as the count, and the run was then on time.
+- Names with joiners, direction marks and noncharacters, names that look alike, odd ordinals, a cue
+  that waits for its own line, and a play in UTF-16.
+- Odd options and file names, closed standard streams, a named pipe, and 40 runs saving to one file
+  at once. A play with a mistake left the old picture alone.
+- A circle of 80,000 passes, 40,000 separate circles, and 80,000 runs or marks and presses for one
+  player (1.1 s at most). The slowest was 100 passes that each roll for 54 s, with 11 defenders
+  (11 s).
+- Pictures of two full teams, of players in the corners, and of a pitch of 5 by 200.
+
+### For the owner to decide
+None of these breaks a rule. Each play begins with the same two players as above.
+
+1. **A mark can be dropped with no warning, and a risky pass is then called safe.** A coach may
+   write this to mean "mark Ben, and then drop back":
+
+       defender Dev at 12,22 speed 6
+       mark Dev on Ben
+       run Dev to 12,24
+       pass Ana to Ben wait 3
+
+   The run has no `when` or `wait`, so it ends the mark at once, as README.md's rule says. The pass
+   is safe, with Dev "8.7 m short", and neither the report nor the picture mentions the mark, even
+   as not played. With `when Ben receives` on the run, the pass is risky. Two `mark` lines in a row
+   lose the first in the same way.
+2. **An unreachable pass that only just fails can read as a wide miss.**
+
+       run Ben to 12,10 then 40,10
+       pass Ana to Ben kick 6.5
+
+   The report says that the ball would stop "8.0 m short of Ben". That's measured when it stops, by
+   which time he has run off. As he turns, it's only 0.1 m short, and `kick 6.6` reaches him. The
+   suggested kick of 7 m/s is right.
+3. **`-o` replaces any other play, with no warning.** In a folder with a.play and b.play,
+   `passes -o *.play` puts b's picture in a.play, and exits with 0. NOTES.md only protects the play
+   that's being read.
+4. **Three more things are hard to read in the picture.**
+   - A defender who stands in the lane can cover the cross for the whole loop, as with
+     `pitch 105 by 68`, `defender Dev at 8,10 speed 4` and `pass Ana to Ben`. The pass is still red.
+   - The page cuts off a long name at either end of the pitch. `Alexander-Arnold` at 0,0 reads
+     `exander-Arnold`.
+   - The chart shortens long names, so `Goalkeeper-left` and `Goalkeeper-right` both read
+     `Goalkeeper…`.
