@@ -1,15 +1,7 @@
 # Notes
 
 ## Open questions
-- **What if a count is too short for the player's speed?** The ticket has them arrive when the time
-  is up, but nobody runs faster than their listed speed, and that rule wins. They run at top speed
-  and arrive late, the report and the picture say so, and `arrives` is when they really get there.
-  It could be a mistake instead, as too high a `speed` is. But after a mark or press the route's
-  length depends on the passes, so taking a suggested kick could then get the play refused.
-- **What if a count's legs can't all be within a millisecond of their shares?** A leg with any
-  length takes whole milliseconds, and no fewer than at top speed, or the player would jump. With
-  several legs of a few millimeters, or a count that's very near top speed, that can use up more
-  than the others can spare. The run still arrives on time, and those others are a little quicker.
+None.
 
 ## Rules that must always hold
 1. The ball is always with exactly one player, or traveling between two.
@@ -37,6 +29,12 @@
   arrives when the time is up. If its route has no length, they stand for the time.
 - A count is too short if the same run at top speed takes longer, with each leg rounded up to a
   millisecond. So three legs of 1 m at 3 m/s take 1.002 s, and are late for a count of 1.
+- A count that's too short isn't a mistake. The run is at top speed, and `arrives` is when the
+  player really gets there.
+- A count's legs stray more than a millisecond from their shares only when no timing could do
+  better. A leg with any length takes whole milliseconds, and no fewer than at top speed, so several
+  legs of a few millimeters, or a count that's very near top speed, can use up more than the others
+  can spare. The run still arrives on time, and those others are a little quicker.
 - A ball's last fraction of a millisecond doesn't count, so a receiver who's within 0.01 mm of where
   it would stop may be called unreachable.
 - The report rounds a shortfall up to 0.1 m, so a defender who misses by 1 cm is "0.1 m short".
