@@ -47,6 +47,32 @@ test "a play that comes on standard input isn't overwritten either" with scenari
   })
 }
 
+const a_play = "player Ana at 5,10 speed 5\nplayer Ben at 20,10 speed 6\npass Ana to Ben\n"
+
+test "-o doesn't replace another play" with scenarios {
+  with_tool(() => {
+    scenarios.write_file("a.play", a_play)
+    scenarios.write_file("b.play", a_play.replace("Ana to Ben", "Ben to Ana"))
+    name = each("a.play", "./a.play")
+    stderr = "passes: {name} isn't a picture, so it wasn't replaced\n"
+    expect run_command("-o {name} b.play") == CommandResult { exit_code: 2, stderr }
+    expect scenarios.read_file("a.play") == a_play
+  })
+}
+
+test "-o replaces an old picture" with scenarios {
+  with_tool(() => {
+    scenarios.write_file("old.svg", "<svg xmlns='http://www.w3.org/2000/svg'></svg>\n")
+    stderr = """
+      pass 1 (Ana to Ben): safe
+        Kicked at 0.00 s from 5.0,10.0, and received at 1.42 s at 20.0,10.0.
+
+      """
+    expect run_command("- -o old.svg", input: a_play) == CommandResult { stderr }
+    expect scenarios.read_file("old.svg") == run_command("-", input: a_play).stdout
+  })
+}
+
 test "a picture that can't be saved exits with 3" with scenarios {
   with_tool(() => { expect run_command("in -o nowhere/out.svg").exit_code == 3 })
 }
