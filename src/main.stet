@@ -8,6 +8,27 @@ import ./picture
 import ./report
 import ./timeline
 
+// The picture is added to these streams, so it replaces nothing even if they lead to a file.
+const streams: List<Text> = [
+  "/dev/stdout", "/dev/stderr", "/dev/fd/1", "/dev/fd/2", "/proc/self/fd/1", "/proc/self/fd/2",
+]
+
+// Saving a picture never destroys a play. It only goes over an ordinary file that was seen to be
+// empty or to begin with <svg, as no play does, and no file is changed in any other way.
+claim before io.save_or_print(out, _) {
+  if out is some(path) and not streams.has(path.display()) {
+    (last io.stat(seen) returned found
+        and seen == path
+        and not (found is some(stat) and stat.kind == :file and stat.size != 0))
+      or (last io.File.read_exact(file, 0, _) returned start
+        and file.name == path.display()
+        and start is some(bytes)
+        and bytes.starts_with("<svg"))
+  }
+}
+
+claim never uses files except [files.read, io.save_or_print]
+
 // Animates a passing play as an SVG, and says which of its passes are risky.
 data Options {
   play: cli.FileOrDash,  // the play's text, or - for standard input

@@ -73,6 +73,27 @@ test "-o replaces an old picture" with scenarios {
   })
 }
 
+// Files are made of these, so that many of them are plays, pictures or nearly pictures.
+const file_pieces: List<Text> = ["<svg", "<sv", "g", "<SVG", "<?xml", " ", "\n", "\u{feff}", a_play]
+
+test "-o replaces a file just when it's empty or begins with <svg" (picks: List<u8>, tail: List<u8>)
+    with scenarios {
+  start = picks.first_items(3).map(pick => file_pieces[Int(pick) % file_pieces.size]).join("")
+  held = concat([start, tail])
+  with_tool(() => {
+    scenarios.write_file("my file", held)
+    result = run_command("in -o 'my file'")
+    if held.is_empty() or held.starts_with("<svg") {
+      expect result == CommandResult { stderr: simple_report }
+      expect scenarios.read_file("my file") == run_command("in").stdout
+    } else {
+      stderr = "passes: my file isn't a picture, so it wasn't replaced\n"
+      expect result == CommandResult { exit_code: 2, stderr }
+      expect scenarios.read_file_bytes("my file") == held
+    }
+  })
+}
+
 test "a picture that can't be saved exits with 3" with scenarios {
   with_tool(() => { expect run_command("in -o nowhere/out.svg").exit_code == 3 })
 }
