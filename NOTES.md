@@ -17,6 +17,7 @@ None.
 9. A suggested kick is still safe when the coach takes it.
 10. A run with a count goes through each of its stops in order, and never jumps.
 11. Whatever waits for such a run goes just when its cue asks, and no sooner.
+12. Saving a picture never destroys a play.
 
 ## Other rules
 - An unreachable pass isn't played. Runs that are cued on its kick still go, and whatever waits for
@@ -66,7 +67,13 @@ None.
 - Cues that wait on each other write no picture either. Every such circle is reported, with lines.
 - Settings and players can be on any line. A title takes the rest of its line, even a `#`. Only LF
   or CR LF ends a line, so a title or a comment runs on past a lone CR or a Unicode line separator.
-- `-o` refuses a file that holds the play, even an exact copy, however the play came in.
+- `-o` says that it would overwrite the play if the file holds that play, even an exact copy,
+  however the play came in. A mistake in the play, or a circle of cues, is reported before any other
+  file is refused.
+- `<svg` has to be a file's first four bytes, so an SVG that begins with `<?xml` isn't replaced. Nor
+  is a file that can't be read to find out, and that exits with 3.
+- `-o /dev/stdout` and `-o /dev/stderr` add to those streams, even if they go to a file that isn't a
+  picture. So do their names in /dev/fd and /proc/self/fd. Any other link is judged by its file.
 - Flagged passes are drawn over safe ones. A pass's number moves along its line, or beside it, to
   keep clear of crosses and other numbers. Flagged passes choose first, and a number that finds no
   room is left off the pitch. The chart and the captions always have it.

@@ -14,8 +14,11 @@ the risky passes highlighted. Open the SVG in any web browser.
 
 A report on each pass goes to standard error, and `-` reads the play from standard input. The exit
 code is 0 if the play was drawn, even with flagged passes or late runs, 1 for a mistake in the play,
-2 for a bad option, a play that can't be read or an `-o` that would overwrite it, and 3 if the SVG
-couldn't be written.
+2 for a bad option, a play that can't be read or an `-o` that's refused, and 3 if the SVG couldn't
+be written.
+
+`-o` only replaces an ordinary file if it's empty or begins with `<svg`. Any other, such as a play,
+is left untouched. It can also name a new file, a pipe or a device.
 
 ## Writing a play
 
@@ -103,6 +106,11 @@ reach of the ball no later than the receiver does. Otherwise it's **safe**.
 The proofs cover working a play out: where everyone goes and when, and each pass's verdict. They
 don't cover reading the play's text, or writing the report and the picture. Times are in whole
 milliseconds, and places in whole micrometers.
+
+**Proved,** for every `-o`: the picture only replaces an ordinary file that was empty or began with
+`<svg` when the program last looked, and the program changes files in no other way. It looks just
+before it saves, and can't see what another program writes after that. That no play begins with
+`<svg`, and that an old picture does get replaced, are only tested.
 
 **Proved,** for every play that's drawn:
 - Each run, mark, press and pass starts just when its cues, its turn and its wait say. It's only

@@ -32,7 +32,7 @@ claim never uses files except [files.read, io.save_or_print]
 // Animates a passing play as an SVG, and says which of its passes are risky.
 data Options {
   play: cli.FileOrDash,  // the play's text, or - for standard input
-  out: cli.File?,        // save the SVG here, in place of printing it
+  out: cli.File?,        // save the SVG here; a file that exists must be empty or begin with <svg
 }
 
 Options is cli.Cli { play as "PLAY", out as "-o --out FILE" }
@@ -64,11 +64,27 @@ fn holds_play(file: Path, text: Str) -> Bool {
   stat.kind == :file and stat.size == text.size and io.read(file) == text.bytes
 }
 
-fn check_output(out: cli.File, text: Str) {
+fn check_not_the_play(out: cli.File, text: Str) {
   is_play = holds_play(out.path(), text) catch e { fail not_written(e) }
   if is_play {
     fail Failure { problem: :bad_file, message: "the SVG would overwrite the play" }
   }
+}
+
+fn may_save_to(file: Path) -> Bool {
+  if streams.has(file.display()) { return true }
+  stat = io.stat(file) else return true
+  stat.kind != :file or stat.size == 0 or io.open(file).read_exact(0, 4) == "<svg".bytes
+}
+
+// It looks at the file just before saving, since a long play can take seconds to draw.
+fn write_picture(out: cli.File?, svg: Str) {
+  if out is some(file) and not may_save_to(file.path()) {
+    message = "{file.text()} isn't a picture, so it wasn't replaced"
+    fail Failure { problem: :bad_file, message }
+  }
+
+  io.save_or_print(out?.path(), add => add(svg))
 }
 
 fn run(options: Options) {
@@ -78,13 +94,13 @@ fn run(options: Options) {
     fail Failure { problem: :bad_play, message: "{place}{mistake.message}" }
   }
 
-  if options.out is some(out) { check_output(out, text) }
+  if options.out is some(out) { check_not_the_play(out, text) }
   resolved = timeline.resolve(play) catch deadlock {
     fail Failure { problem: :bad_play, message: deadlock.explain(play) }
   }
 
   svg = picture.draw(play, resolved)
-  io.save_or_print(options.out?.path(), add => add(svg)) catch e { fail not_written(e) }
+  write_picture(options.out, svg) catch io.Error(e) { fail not_written(e) }
   io.print_error(report.summary(play, resolved))
 }
 

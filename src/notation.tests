@@ -140,6 +140,10 @@ test "other mistakes name their line" {
   expect complaint("shoot Ana").starts_with("4: expected player, defender, run, pass, title, ")
 }
 
+test "no play begins as a picture does, so -o can't take one for the other" (rest: Text) {
+  expect parse("<svg{rest}\n{squad}pass Ana to Ben") fails Mistake { line: some(1), .. }
+}
+
 test "a cue can name any event, even one that's farther down" {
   play = parse(
     squad + """

@@ -53,11 +53,38 @@ for name in in ./in folder/../in soft hard; do
   done
 done
 
-# Any other file is replaced, even one of the play's size, and a pipe is written to.
+# Nor is another play, even one of the same size.
 tr A Z < in > other
-expect_exit 0 "$PROGRAM" in -o other
-cmp printed.svg other
+cp other kept
+ln -s other other-soft
+ln other other-hard
+for name in other folder/../other other-soft other-hard; do
+  expect_exit 2 "$PROGRAM" in -o "$name"
+  expect_text err "passes: $name isn't a picture, so it wasn't replaced"
+  cmp kept "$name"
+done
+
+# An empty file or a picture is replaced.
+for held in '' '<svg'; do
+  printf '%s' "$held" > other
+  expect_exit 0 "$PROGRAM" in -o other
+  cmp printed.svg other
+done
+
+# A pipe or a device is written to, and a standard stream is added to wherever it leads.
 "$PROGRAM" in -o /dev/stdout 2> err | cmp printed.svg -
+expect_exit 0 "$PROGRAM" in -o /dev/null
+mkfifo pipe
+timeout 10 cat pipe > piped &
+expect_exit 0 "$PROGRAM" in -o pipe
+wait
+cmp printed.svg piped
+for stream in /dev/stdout /dev/stderr /dev/fd/1 /dev/fd/2 /proc/self/fd/1 /proc/self/fd/2; do
+  [ -e "$stream" ] || continue
+  echo '<body>' > page
+  "$PROGRAM" in -o "$stream" >> page 2>&1
+  { echo '<body>'; cat printed.svg err; } | cmp - page
+done
 
 printf 'pass Ben to Ana when Ana receives\n' >> in
 expect_exit 1 "$PROGRAM" in
