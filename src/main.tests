@@ -452,3 +452,24 @@ test "a count can't be over 600 seconds" with scenarios {
     """
   expect_report(play, 1, "line 3")
 }
+
+test "a comment that ends in a lone CR doesn't hide a defender" with scenarios {
+  play = """
+    player Ana at 5,10 speed 5
+    player Ben at 20,10 speed 6
+    # them\rdefender Dev at 12,10 speed 4
+    pass Ana to Ben
+    """
+  words = """
+    pass 1 (Ana to Ben): RISKY
+      Kicked at 0.00 s from 5.0,10.0, and received at 1.42 s at 20.0,10.0.
+      Dev can cut it out at 0.48 s at 10.6,10.0.
+    """
+  expect_report(play, 0, words)
+}
+
+test "each kind of line break counts in line numbers, and CR LF counts once" with scenarios {
+  play = "title Wall pass\u{2028}player Ana at 5,10 speed 5\r\nplayer Ben at 20,10 speed 6 # wide"
+    + "\u{b}# one\u{c}# two\u{85}pass Ana to Ben\r\r\n# three\u{2029}pass Ben to Cal\n"
+  expect_report(play, 1, "line 9: no player is called Cal")
+}
