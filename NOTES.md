@@ -18,6 +18,7 @@ None.
 10. A run with a count goes through each of its stops in order, and never jumps.
 11. Whatever waits for such a run goes just when its cue asks, and no sooner.
 12. Saving a picture never destroys a play.
+13. A play gives the same report and picture whichever line breaks it has.
 
 ## Other rules
 - An unreachable pass isn't played. Runs that are cued on its kick still go, and whatever waits for
@@ -65,8 +66,7 @@ None.
   mark on a defender, a point off the pitch, a name or a setting given twice, and a cue for
   something that never happens.
 - Cues that wait on each other write no picture either. Every such circle is reported, with lines.
-- Settings and players can be on any line. A title takes the rest of its line, even a `#`. Only LF
-  or CR LF ends a line, so a title or a comment runs on past a lone CR or a Unicode line separator.
+- Settings and players can be on any line. A title takes the rest of its line, even a `#`.
 - `-o` says that it would overwrite the play if the file holds that play, even an exact copy,
   however the play came in. A mistake in the play, or a circle of cues, is reported before any other
   file is refused.

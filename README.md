@@ -42,7 +42,8 @@ Its report is:
       A kick of 17 m/s would be safe.
 
 Numbers are in meters and seconds, with up to three decimal places. `x,y` is measured from the top
-left corner. A name is one word, case doesn't matter, and `# ` starts a comment.
+left corner. A name is one word, case doesn't matter, and `# ` starts a comment. A line ends at LF,
+CR LF, CR, VT, FF, U+0085, U+2028 or U+2029, so pasted text can have any of them.
 
 | Line | Meaning |
 |-|-|
@@ -159,6 +160,7 @@ draw nothing.
 **Only tested,** on examples and on small generated plays with any slowing, reaction and reach:
 - That the text is read as it's meant, including which run or pass a cue such as `Ben receives 2nd`
   stands for.
+- That a play gives the same report and picture whichever line breaks it has.
 - That a play that can be read never fails one of the checks above, or crashes the program.
 - That the ball can't slip past a defender between two milliseconds.
 - Which markers and pressers the report names as a pass arrives, and how far away they are.

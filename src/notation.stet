@@ -11,6 +11,9 @@ import ./words { Line, Mistake, thousandths }
 
 const default_gap = 3 * meter / 2
 
+// Each of these ends a line as LF does. CR LF is first, so that it counts as one break.
+const other_breaks: List<Text> = ["\r\n", "\r", "\u{b}", "\u{c}", "\u{85}", "\u{2028}", "\u{2029}"]
+
 type Setting = title | pitch | kick | slowing | reaction | reach
 
 type Verb = starts | arrives | passes | receives
@@ -34,7 +37,7 @@ type Draft {
 // Settings are read first and then players, so that those lines can be anywhere in the text.
 pub fn parse(text: Str) -> Play {
   var draft = Draft {}, players = List<Line>(), actions = List<Line>()
-  for index, source in text.trim_prefix("\u{feff}").lines() {
+  for index, source in lines_of(text) {
     var line = Line(index + 1, source)
     keyword = (line.peek() else continue).lower_ascii()
     match keyword {
@@ -52,6 +55,12 @@ pub fn parse(text: Str) -> Play {
 
   draft.link_cues()
   Play { settings: draft.settings, players: draft.players, actions: draft.actions }
+}
+
+fn lines_of(text: Str) -> List<Text> {
+  var plain = Text(text.trim_prefix("\u{feff}"))
+  for line_break in other_breaks { plain = plain.replace(line_break, "\n") }
+  plain.lines().map(line => Text(line))
 }
 
 fn Draft.read_setting(edit self, edit line: Line, keyword: Str) {
