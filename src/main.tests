@@ -514,3 +514,46 @@ test "a play gives the same report and picture whichever line breaks it has" (
     expect run_command("-", input: pasted) == plain
   })
 }
+
+test "a mark that the next line ends at once is reported, and the verdict stays" with scenarios {
+  play = """
+    player Ana at 5,10 speed 5
+    player Ben at 20,10 speed 6
+    defender Dev at 12,22 speed 6
+    mark Dev on Ben
+    run Dev to 12,24
+    pass Ana to Ben wait 3
+    """
+  words = """
+    pass 1 (Ana to Ben): safe
+      Kicked at 3.00 s from 5.0,10.0, and received at 4.42 s at 20.0,10.0.
+      Dev comes nearest, and is 8.7 m short.
+    Dev's mark on Ben: TAKES NO TIME
+      Line 5 ends it as it starts. Give that line a later cue or a wait.
+    """
+  expect_report(play, 0, words)
+}
+
+test "a press that a cue ends at once comes between late runs and what's not played"
+    with scenarios {
+  play = """
+    player Ana at 5,10 speed 5
+    player Ben at 20,10 speed 6
+    defender Dev at 36,22 speed 4
+    defender Eli at 36,2 speed 4
+    press Eli wait 1
+    mark Dev on Ana
+    mark Dev on Ben wait 0.001
+    mark Eli on Ben when Ana passes
+    run Ben to 32,10 in 1
+    pass Ana to Ben kick 6 wait 1
+    run Ana to 9,10 when Ben receives
+    """
+  words = """
+    so it takes 2 s and not 1 s.
+    Eli's press: TAKES NO TIME
+      Line 8 ends it as it starts. Give that line a later cue or a wait.
+    Ana's run: not played
+    """
+  expect_report(play, 0, words)
+}
