@@ -143,6 +143,16 @@ pub fn counting_sketch(seed: Int) -> Sketch {
   sketch
 }
 
+// The same again, with few waits, so that many lines start in the same millisecond.
+pub fn hasty_sketch(seed: Int) -> Sketch {
+  var sketch = counting_sketch(seed), rng = random.new(u64(seed + 3_000_000))
+  for edit step in sketch.steps {
+    if rng.below(4) > 0 { step.wait = 0 }
+  }
+
+  sketch
+}
+
 fn byte(edit rng: random.Rng) -> u8 { u8(rng.below(256)) }
 
 fn pair(edit rng: random.Rng) -> (u8, u8) { (byte(edit rng), byte(edit rng)) }

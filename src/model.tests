@@ -2,9 +2,11 @@
 // start from the timeline, and uses none of the code for tracks, the ball or verdicts. A chase is
 // checked a step at a time, from the program's places, so that roundings don't add up. A count
 // leaves a millisecond's choice for each leg, so the program's choice is checked and then used.
-import ./fixtures { Sketch, chasing_sketch, counting_sketch, seeded_sketch }
+import ./fixtures { Sketch, chasing_sketch, counting_sketch, hasty_sketch, seeded_sketch }
 import ./geometry { Point }
+import ./picture
 import ./play { ActionId, Chase, Play, PlayerId, Run }
+import ./report
 import ./timeline { Attempt, Timeline, resolve }
 import ./verdict { Rating, Threat }
 
@@ -304,4 +306,50 @@ test "plays with counts agree with the model, whether or not their runs are late
   }
 
   expect Rating.all.all(rating => (ratings.get(rating) else 0) >= 25) and min(on_time, late) >= 50
+}
+
+// The report and the picture give just these headlines with this label, each with its sentence.
+fn expect_warnings(play: Play, timeline: Timeline, label: Str, warnings: [(Text, Text)]) {
+  lines = report.summary(play, timeline).lines().map(line => Text(line.trim()))
+  rows = picture.draw(play, timeline).lines().filter_map(line => {
+    row = try line.strip_suffix("</text>")
+    (try row.cut_last('>').1).replace("&#39;", "'")
+  })
+
+  for said in [lines, rows] {
+    var found = List<(Text, Text)>()
+    for at, line in said {
+      if line.strip_suffix(": {label}") is some(name) { found.push((name, said[at + 1])) }
+    }
+
+    expect found == warnings
+  }
+}
+
+test "a mark or press is said to take no time just when the next line ends it as it starts" {
+  set_time_limit(120s)
+  var reported = 0, lasting = 0, last_of_all = 0
+  for seed in 0..100 {
+    play = hasty_sketch(seed).play()
+    timeline = resolve(play)
+    var warnings = List<(Text, Text)>()
+    for id, action in play.actions {
+      if action.deed is not :chase(_) { continue }
+      (start, end) = spell(play, timeline, id) else continue
+      next = play.actions[id + 1..].find_where(other => other.player == action.player)
+      if start < end {
+        lasting += 1
+      } else if next is some(after) and timeline.span(id + 1 + after).0 is not none {
+        ending = "Line {play.actions[id + 1 + after].line} ends it as it starts."
+        warnings.push((play.name_of(id), "{ending} Give that line a later cue or a wait."))
+      } else {
+        last_of_all += 1  // Nothing ends it, but it starts when the rest is over.
+      }
+    }
+
+    expect_warnings(play, timeline, "TAKES NO TIME", warnings)
+    reported += warnings.size
+  }
+
+  expect min(reported, lasting) >= 50 and last_of_all >= 5
 }
