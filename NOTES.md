@@ -19,6 +19,7 @@ None.
 11. Whatever waits for such a run goes just when its cue asks, and no sooner.
 12. Saving a picture never destroys a play.
 13. A play gives the same report and picture whichever line breaks it has.
+14. A mark or press that takes no time is always reported.
 
 ## Other rules
 - An unreachable pass isn't played. Runs that are cued on its kick still go, and whatever waits for
@@ -52,6 +53,9 @@ None.
 - A defender's next line waits only for a mark or press to start, and ends it by starting, even in
   mid-step. With no next line that starts, it goes on, but it never makes the play longer. One that
   starts after the play is over isn't drawn, and isn't reported as not played.
+- A mark or press only takes no time if the next line ends it in the millisecond when it starts,
+  even after the play is over. One that nothing ends isn't reported, however late it starts. They're
+  listed in line order, after late runs and before what's not played.
 - `starts`, `arrives` and the numbering of runs count runs alone. Marks and presses aren't numbered.
 - A pass that arrives says how far from its receiver each defender is who's pressing, or marking
   that receiver, during its last millisecond. That's to the nearest 0.1 m, with halves rounded up,

@@ -82,6 +82,12 @@ it by starting, so this marks for two seconds and then runs from wherever that l
     mark Dev on Ben
     run Dev to 30,10 wait 2
 
+Without that `wait`, the run would end the mark as it starts, and Dev would never mark. The play is
+still drawn, and the report and the picture say so:
+
+    Dev's mark on Ben: TAKES NO TIME
+      Line 5 ends it as it starts. Give that line a later cue or a wait.
+
 Markers and pressers move in steps of 0.1 s, toward where their target was `reaction` seconds before
 the step began. For each who's pressing, or marking the receiver, the report has a line such as
 `Dev is 1.5 m from Ben as it arrives.`
@@ -131,6 +137,8 @@ before it saves, and can't see what another program writes after that. That no p
   where they saw the target. They never step inside it, and they stand if they're already inside.
 - A mark or press ends just when the defender's next line starts. If none does, it lasts at least
   until every run and pass has ended, and every kick has been reacted to.
+- The marks and presses that are found to take no time are just those whose defender's next line
+  starts in the same millisecond. Putting them in the report and the picture is only tested.
 - At every moment the ball is with exactly one player or traveling between two. Every pass that
   starts gets a verdict. The ball makes just those passes, apart from a last one that's unreachable.
 - A pass leaves from where its passer is, at the speed that the play gives. It rolls straight, slows
@@ -164,6 +172,7 @@ draw nothing.
 - That a play that can be read never fails one of the checks above, or crashes the program.
 - That the ball can't slip past a defender between two milliseconds.
 - Which markers and pressers the report names as a pass arrives, and how far away they are.
+- That the report and the picture name each mark or press that takes no time, in line order.
 - That a pass is safe when you take its suggested kick and work the play out again.
 - That the SVG shows each player and the ball where they are, and marks each pass by its verdict,
   with no safe arrow over a flagged one and no number over another.

@@ -1,4 +1,4 @@
-// The words in the picture: its legend, and what the report says about each pass and late run.
+// The words in the picture: its legend, and what the report says.
 import markup
 import unicode
 import unicode/wrapping
@@ -29,7 +29,7 @@ pub fn for_passes(play: Play, timeline: Timeline, width: F64) -> Captions {
     captions.height += line_height / 2.0
   }
 
-  for (heading, sentence) in report.late_runs(play, timeline) {
+  for (heading, sentence) in report.warnings(play, timeline) {
     captions.write("note strong unreachable", heading)  // It has the same warning color.
     captions.write("note", sentence)
     captions.height += line_height / 2.0

@@ -39,6 +39,19 @@ pub spec fn is_given_up_at(
       or any next: ActionId { play.is_just_before(id, next) and times.has(start_of(next)) })
 }
 
+// The action is a mark or press, and its defender's next line starts in the same millisecond.
+spec fn is_ended_at_once(
+  id: ActionId,
+  next: ActionId,
+  times: Map<Event, Time>,
+  play: Play,
+) -> Bool {
+  play.is_just_before(id, next)
+    and play.actions[id].deed is :chase(_)
+    and times.get(start_of(id)) is some(start)
+    and times.get(start_of(next)) == start
+}
+
 spec fn kicks_of(attempts: [Attempt]) -> [Kicked] {
   attempts.map(attempt => Kicked {
     action: attempt.action,

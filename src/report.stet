@@ -1,4 +1,4 @@
-// Says in words what happens to each pass, and which runs are late.
+// Says in words what happens to each pass, and which lines don't go as they're written.
 import ./geometry { Point, Time, distance, meter, second }
 import ./play { Play, Run }
 import ./timeline { Attempt, Timeline }
@@ -71,7 +71,7 @@ pub fn details(play: Play, attempt: Attempt) -> List<Text> {
 
 // Returns a headline and a sentence for each run whose count is too short for its player. The times
 // are exact, so that the coach can take the one that's given as the count.
-pub fn late_runs(play: Play, timeline: Timeline) -> List<(Text, Text)> {
+fn late_runs(play: Play, timeline: Timeline) -> List<(Text, Text)> {
   var late = List<(Text, Text)>()
   for id, action in play.actions {
     :run(Run { pace: :count(count), .. }) = action.deed else continue
@@ -84,6 +84,19 @@ pub fn late_runs(play: Play, timeline: Timeline) -> List<(Text, Text)> {
   }
 
   late
+}
+
+// Returns a headline and a sentence for each late run, and then for each mark or press that takes
+// no time.
+pub fn warnings(play: Play, timeline: Timeline) -> List<(Text, Text)> {
+  var found = late_runs(play, timeline)
+  for (id, next) in timeline.instant_chases(play) {
+    cause = "Line {play.actions[next].line} ends it as it starts."
+    advice = "Give that line a later cue or a wait."
+    found.push(("{play.name_of(id)}: TAKES NO TIME", "{cause} {advice}"))
+  }
+
+  found
 }
 
 // Names the actions that an unreachable pass prevents.
@@ -103,7 +116,7 @@ pub fn summary(play: Play, timeline: Timeline) -> Text {
     for sentence in details(play, attempt) { lines.push("  {sentence}") }
   }
 
-  for (heading, sentence) in late_runs(play, timeline) { lines.push("{heading}\n  {sentence}") }
+  for (heading, sentence) in warnings(play, timeline) { lines.push("{heading}\n  {sentence}") }
   for name in not_played(play, timeline) { lines.push("{name}: not played") }
   lines.join("\n")
 }

@@ -86,6 +86,33 @@ pub fn Timeline.span(self, action: ActionId) -> (Time?, Time?) {
   (@times.get(start_of(action)), @times.get(end_of(action)) else @chase_ends.get(action))
 }
 
+// Returns each mark or press that its defender's next line ends as it starts, with that line, in
+// the play's order. An empty span isn't enough, since one that starts last of all has that too.
+pub fn Timeline.instant_chases(self, play: Play) -> List<(ActionId, ActionId)> {
+  claim every id: ActionId {
+    every next: ActionId {
+      result.has((id, next)) == is_ended_at_once(id, next, @times, play)
+    }
+  }
+
+  var found = List<(ActionId, ActionId)>()
+  for next, previous in play.previous_actions() {
+    invariant every id: ActionId {
+      every other: ActionId {
+        found.has((id, other)) == (other < next and is_ended_at_once(id, other, @times, play))
+      }
+    }
+
+    id = previous else continue
+    start = @times.get(start_of(id)) else continue
+    if play.actions[id].deed is :chase(_) and @times.get(start_of(next)) == start {
+      found.push((id, next))
+    }
+  }
+
+  found.sorted()
+}
+
 fn judged(play: Play, tracks: [Track], kicked: Kicked, escorts: [Escort]) -> Attempt {
   claim is_judged(result, kicked, tracks, play)
 
