@@ -557,3 +557,22 @@ test "a press that a cue ends at once comes between late runs and what's not pla
     """
   expect_report(play, 0, words)
 }
+
+test "a run is only late if it ends more than 0.01 s after its count is up" with scenarios {
+  play = """
+    player Ana at 5,10 speed 5
+    player Ben at 20,10 speed 6
+    player Cal at 5,20 speed 5
+    player Mia at 5,2 speed 5
+    run Ben to 30,10 then 30,18 in 3
+    run Cal to 15,20 in 1.99
+    run Mia to 15,2 in 1.989
+    pass Ana to Ben kick 15 when Ben arrives
+    """
+  words = """
+    received at 5.02 s at 30.0,18.0.
+    Mia's run: LATE
+      Mia can't run faster than 5 m/s, so it takes 2 s and not 1.989 s.
+    """
+  expect_report(play, 0, words)
+}
