@@ -2,8 +2,9 @@
 // start from the timeline, and uses none of the code for tracks, the ball or verdicts. A chase is
 // checked a step at a time, from the program's places, so that roundings don't add up. A count
 // leaves a millisecond's choice for each leg, so the program's choice is checked and then used.
-import ./fixtures { Sketch, chasing_sketch, counting_sketch, hasty_sketch, seeded_sketch }
+import ./fixtures { Sketch, chasing_sketch, counting_sketch, hasty_sketch, seeded_sketch, team }
 import ./geometry { Point }
+import ./notation
 import ./picture
 import ./play { ActionId, Chase, Play, PlayerId, Run }
 import ./report
@@ -61,12 +62,18 @@ fn durations(play: Play, timeline: Timeline, id: ActionId, run: Run, from: Place
   if at_speed.sum() > F64(count) { return at_speed }
   if lengths.sum() == 0.0 { return [F64(count)] }
 
+  // A leg may only stray from its share if no timing keeps them all within a millisecond.
+  shares = lengths.map(length => F64(count) * length / lengths.sum())
+  least = List.filled_by(shares.size, leg => max(at_speed[leg], (shares[leg] - 1.0).ceil()))
+  can_share = least.sum() <= F64(count)
+
   var time = timeline.span(id).0 else panic("it starts"), found = List<F64>()
-  for leg, length in lengths {
+  for leg, share in shares {
     began = time
     while place(timeline.tracks[player].position(time)) != places[leg + 1] { time += 1 }
     found.push(F64(time - began))
-    expect (found[leg] - F64(count) * length / lengths.sum()).abs() <= 1.0
+    expect at_speed[leg] <= found[leg] <= share + 1.0
+    if can_share { expect found[leg] >= share - 1.0 }
   }
 
   expect found.sum() == F64(count)
@@ -289,6 +296,16 @@ test "plays with marks and presses agree with the model, whatever their verdicts
   }
 
   expect Rating.all.all(rating => (ratings.get(rating) else 0) >= 25) and escorted >= 50
+}
+
+test "a count that leaves no choice of timing agrees with the model, though a leg strays" {
+  // The legs take 9991, 13441, 1000 and 1000 ms at top speed, and the second's share is 13442.2.
+  play = notation.parse("""
+    {team}player Eli at 20,10 speed 1.001
+    run Eli to 10,10 then 0,1 then 0,0 then 1,0 in 25.432
+    pass Ana to Ben
+    """)
+  expect_agreement(play, resolve(play))
 }
 
 test "plays with counts agree with the model, whether or not their runs are late" {
