@@ -10,6 +10,7 @@ import ./play { ActionId, Chase, Play, PlayerId, Run }
 import ./report
 import ./timeline { Attempt, Timeline, resolve }
 import ./verdict { Rating, Threat }
+import ./words { thousandths }
 
 // Lengths are in micrometers and times in milliseconds. The program rounds to whole ones.
 const rounding = 5.0
@@ -369,4 +370,43 @@ test "a mark or press is said to take no time just when the next line ends it as
   }
 
   expect min(reported, lasting) >= 50 and last_of_all >= 5
+}
+
+type Route = List<(u8, u8)> where it.size <= 9
+type Hurry = Int where -3 <= it <= 14
+
+// The count is `hurry` milliseconds less than the route takes at top speed, with no leg rounded.
+test "a run near top speed is called late just when it ends over 0.01 s after its count" (
+  route: Route,
+  speed: u16,
+  hurry: Hurry,
+) {
+  top_speed = 1000 + Int(speed) % 14_001
+  stops = [(10, 10)] + route.map(((x, y)) => (Int(x) % 41, Int(y) % 26))
+  var exact = 0.0, from = (20, 10)
+  for to in stops {
+    exact += F64(to.0 - from.0).hypot(F64(to.1 - from.1)) * 1e6 / F64(top_speed)
+    from = to
+  }
+
+  count = (exact.ceil().to_int() else panic("it's finite")) - hurry
+  play = notation.parse("""
+    {team}player Eli at 20,10 speed {thousandths(top_speed)}
+    run Eli to {stops.map(((x, y)) => "{x},{y}").join(" then ")} in {thousandths(count)}
+    pass Ana to Ben
+    """)
+  timeline = resolve(play)
+  expect_agreement(play, timeline)
+  end = timeline.span(0).1 else panic("it's played")
+  var warnings = List<(Text, Text)>()
+  if end > count + 10 {
+    limit = "Eli can't run faster than {thousandths(top_speed)} m/s"
+    times = "{thousandths(end)} s and not {thousandths(count)} s"
+    warnings.push(("Eli's run", "{limit}, so it takes {times}."))
+  }
+
+  expect_warnings(play, timeline, "LATE", warnings)
+
+  // With up to ten legs, a count that's really enough is never called late.
+  if hurry <= 0 { expect warnings.is_empty() }
 }
