@@ -31,7 +31,8 @@ None.
 - A run with a count (`in`) sets off from wherever the player is, keeps one pace however slow, and
   arrives when the time is up. If its route has no length, they stand for the time.
 - A count is too short if the same run at top speed takes longer, with each leg rounded up to a
-  millisecond. So three legs of 1 m at 3 m/s take 1.002 s, and are late for a count of 1.
+  millisecond. So three legs of 1 m at 3 m/s take 1.002 s for a count of 1. That's within the
+  0.01 s that isn't called late, but the roundings of more than ten legs can add up to more.
 - A count that's too short isn't a mistake. The run is at top speed, and `arrives` is when the
   player really gets there.
 - A count's legs stray more than a millisecond from their shares only when no timing could do

@@ -70,8 +70,8 @@ To say "be at the cone in three", give a run a count with `in`, before any `when
 The count begins when the run starts. The player sets off from wherever they are, keeps one steady
 pace over the whole route, and arrives when the time is up. If the route has no length, they stand
 for the time. Nobody runs faster than their listed speed, so if the count is too short they go at
-top speed and arrive late. Whatever waits for them to arrive goes later too, and the report and the
-picture say how long the run takes:
+top speed and arrive late. Whatever waits for them to arrive goes later too. If the run ends more than
+0.01 s after its count is up, the report and the picture call it late, and say how long it takes:
 
     Ben's run: LATE
       Ben can't run faster than 6 m/s, so it takes 2.523 s and not 2 s.
@@ -173,13 +173,13 @@ draw nothing.
 - That the ball can't slip past a defender between two milliseconds.
 - Which markers and pressers the report names as a pass arrives, and how far away they are.
 - That the report and the picture name each mark or press that takes no time, in line order.
+- That a run is called late just when it ends more than 0.01 s after its count is up.
 - That a pass is safe when you take its suggested kick and work the play out again.
 - That the SVG shows each player and the ball where they are, and marks each pass by its verdict,
   with no safe arrow over a flagged one and no number over another.
 
 **Only tested on examples:**
-- The words and rounded numbers in the report, including which runs it calls late and how far short
-  an unreachable pass falls.
+- The words and rounded numbers in the report, including how far short an unreachable pass falls.
 - The messages for mistakes and for circles of cues, and the rest of the picture.
 - That the roundings of a count's legs don't add up along a long route.
 - The program's speed. test/marking.sh has two full teams mark and press through 500 passes, and

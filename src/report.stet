@@ -5,6 +5,9 @@ import ./timeline { Attempt, Timeline }
 import ./verdict { Rating }
 import ./words { thousandths }
 
+// How long after its count a run can end and not be late. Rounding each leg up uses some of this.
+const leeway = second / 100
+
 pub fn seconds(time: Time) -> Text { "{(F64(time) / F64(second)).to_fixed(2)} s" }
 
 fn meters(length: Int) -> Text { (F64(length) / F64(meter)).to_fixed(1) }
@@ -76,7 +79,7 @@ fn late_runs(play: Play, timeline: Timeline) -> List<(Text, Text)> {
   for id, action in play.actions {
     :run(Run { pace: :count(count), .. }) = action.deed else continue
     (some(start), some(end)) = timeline.span(id) else continue
-    if end - start == count { continue }
+    if end - start <= count + leeway { continue }
     player = play.players[action.player]
     limit = "{player.name} can't run faster than {thousandths(player.speed)} m/s"
     times = "{thousandths(end - start)} s and not {thousandths(count)} s"

@@ -47,7 +47,7 @@ test "an unreachable pass says how short it falls, and what it prevents" {
 test "a run whose count is too short says how long it takes, unless it isn't played" {
   expect summary_of("""
     run Cal to 26,1 in 2
-    run Cal to 16,1 in 1.999
+    run Cal to 16,1 in 1.989
     run Dev to 30,25 in 1
     pass Ana to Ben kick 6
     run Ben to 0,0 in 1 when Ben receives
@@ -55,7 +55,7 @@ test "a run whose count is too short says how long it takes, unless it isn't pla
     .ends_with("""
       would be safe.
       Cal's 2nd run: LATE
-        Cal can't run faster than 5 m/s, so it takes 2 s and not 1.999 s.
+        Cal can't run faster than 5 m/s, so it takes 2 s and not 1.989 s.
       Dev's run: LATE
         Dev can't run faster than 3 m/s, so it takes 3.334 s and not 1 s.
       Ben's run: not played
@@ -63,8 +63,9 @@ test "a run whose count is too short says how long it takes, unless it isn't pla
 }
 
 test "a run that's on time, even at top speed, adds nothing to the report" {
-  expect summary_of("run Cal to 26,1 in {each("2", "2.001", "600")}\npass Ana to Ben")
-    == summary_of("pass Ana to Ben")
+  expect summary_of(
+    "run Cal to 26,1 in {each("1.99", "1.999", "2", "2.001", "600")}\npass Ana to Ben"
+  ) == summary_of("pass Ana to Ben")
 }
 
 fn escort_lines(lines: Str) -> List<Text> {
