@@ -196,6 +196,8 @@ fn expect_pass(play: Play, timeline: Timeline, runners: [Runner], attempt: Attem
     stop = (ball.speed / ball.slowing).floor().to_int() else panic("it's finite")
     expect received is none and attempt.escorts.is_empty()
     expect every elapsed in 1..=stop { ball.spare(receiver, elapsed) < rounding }
+    misses = List.filled_by(stop + 1, elapsed => -ball.spare(receiver, elapsed))
+    expect_misses(report.details(play, attempt), misses)
     return
   }
 
@@ -250,6 +252,28 @@ fn expect_pass(play: Play, timeline: Timeline, runners: [Runner], attempt: Attem
     expect (F64(threat.chance.miss) - (misses.min() else 0.0)).abs() < rounding
     expect (F64(threat.chance.miss) - misses[threat.defender - 3]).abs() < rounding
   }
+}
+
+// `misses` has how far short an unreachable pass is at each millisecond of its roll. The coach is
+// told the last of them, and then the least unless that reads the same.
+fn expect_misses(sentences: [Text], misses: [F64]) {
+  at_rest = figure(sentences[0])
+  is_added = sentences[1].starts_with("At its nearest, it's ")
+  nearest = if is_added { figure(sentences[1]) } else { at_rest }
+  expect is_added == (nearest != at_rest)
+  expect is_rounded_up(at_rest, misses[misses.size - 1])
+  expect is_rounded_up(nearest, misses.min() else panic("the ball rolls"))
+}
+
+// The length that a sentence gives before "m short".
+fn figure(sentence: Str) -> F64 {
+  meters = sentence.cut_text(" m short").0.cut_last(' ').1?.to_float() else panic("it has one")
+  meters * 1e6
+}
+
+// It's to 0.1 m, and never 0.
+fn is_rounded_up(shown: F64, length: F64) -> Bool {
+  shown > 0.0 and length - rounding <= shown < length + 1e5 + rounding
 }
 
 // How far from taking the ball a defender is. `drift` stretches their reach as NOTES.md allows.
