@@ -42,6 +42,8 @@ None.
 - A ball's last fraction of a millisecond doesn't count, so a receiver who's within 0.01 mm of where
   it would stop may be called unreachable.
 - The report rounds a shortfall up to 0.1 m, so a defender who misses by 1 cm is "0.1 m short".
+- An unreachable pass's nearest miss counts the moment of the kick too. So a receiver 3 m away who
+  outruns the ball reads "3.0 m short", and one who sets off from the passer's spot reads 0.1.
 - Only passes are judged. A defender never tackles a player who has the ball, and teammates never
   block a pass.
 - While defenders react they keep to their own run, mark or press. A sprint for the ball is at their

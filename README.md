@@ -108,6 +108,13 @@ receiver. If it would stop before it could, the pass is **unreachable**, and the
 ball. A pass is **risky** if a defender, who reacts and then sprints straight, could get within
 reach of the ball no later than the receiver does. Otherwise it's **safe**.
 
+An unreachable pass says how far short of the receiver the ball would stop. They may have run on by
+then, so if it reads differently, the report and the picture also give the least that it's short
+while it rolls. That's the receiver's distance from the kick, less the distance rolled:
+
+    Kicked at 0.00 s, the ball would stop after 36.0 m, 9.4 m short of Ben.
+    At its nearest, it's 0.7 m short.
+
 ## What's proved, and what's tested
 
 The proofs cover working a play out: where everyone goes and when, and each pass's verdict. They
@@ -144,6 +151,8 @@ before it saves, and can't see what another program writes after that. That no p
 - A pass leaves from where its passer is, at the speed that the play gives. It rolls straight, slows
   steadily, and meets its receiver at the first millisecond when it can. It's called unreachable
   exactly when it would stop before it could.
+- An unreachable pass's nearest miss is the least that it's short at any millisecond, from the kick
+  until it stops. Rounding that and putting it in words is only tested.
 - A pass is called safe exactly when it arrives, and no defender can reach the ball at any
   millisecond on the way. To allow for the moments in between, reach is stretched a little: by under
   0.2 mm at the defaults, and by 3.3 cm at most.
@@ -174,12 +183,13 @@ draw nothing.
 - Which markers and pressers the report names as a pass arrives, and how far away they are.
 - That the report and the picture name each mark or press that takes no time, in line order.
 - That a run is called late just when it ends more than 0.01 s after its count is up.
+- The two figures that say how far short an unreachable pass falls, and when the second is left out.
 - That a pass is safe when you take its suggested kick and work the play out again.
 - That the SVG shows each player and the ball where they are, and marks each pass by its verdict,
   with no safe arrow over a flagged one and no number over another.
 
 **Only tested on examples:**
-- The words and rounded numbers in the report, including how far short an unreachable pass falls.
+- The rest of the report's words and rounded numbers.
 - The messages for mistakes and for circles of cues, and the rest of the picture.
 - That the roundings of a count's legs don't add up along a long route.
 - The program's speed. test/marking.sh has two full teams mark and press through 500 passes, and

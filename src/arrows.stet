@@ -42,7 +42,7 @@ pub table style_of(target: Target) -> Str {
 fn ends_of(verdict: Verdict) -> [Point; 2] {
   match verdict {
     :safe(flight, _) | :risky(flight, _) => [flight.kick.from, flight.to]
-    :unreachable(kick, receiver_at) => [kick.from, resting_place(kick, receiver_at)]
+    :unreachable(kick, receiver_at, _) => [kick.from, resting_place(kick, receiver_at)]
   }
 }
 
@@ -55,7 +55,7 @@ fn pass(stage: Stage, verdict: Verdict) -> Html {
       warnings.push(line(stage, "gap", [threat.chance.from, threat.chance.at]))
       warnings.push(placed(stage, threat.chance.at, cross))
     }
-    :unreachable(_, receiver_at) => warnings.push(line(stage, "gap", [ends[1], receiver_at]))
+    :unreachable(_, receiver_at, _) => warnings.push(line(stage, "gap", [ends[1], receiver_at]))
   }
 
   rating = verdict.rating()

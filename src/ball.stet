@@ -120,6 +120,33 @@ pub fn Kick.aim_between(self, receiver: Track, after: Time, until: Time) -> Flig
   none
 }
 
+// How much farther the receiver is from the kick than the ball has rolled.
+spec fn miss_at(kick: Kick, receiver: Track, elapsed: Time) -> Int {
+  require elapsed <= kick.rolling_time()
+
+  distance(kick.from, place_at(receiver, kick.time + elapsed)) - kick.rolled(elapsed)
+}
+
+// The ball is just `miss` short at some millisecond from the kick until it stops, and never less.
+pub spec fn is_nearest_miss(miss: Int, kick: Kick, receiver: Track) -> Bool {
+  (any elapsed in 0..kick.rolling_time() + 1 { miss_at(kick, receiver, elapsed) == miss })
+    and every elapsed in 0..kick.rolling_time() + 1 { miss_at(kick, receiver, elapsed) >= miss }
+}
+
+pub fn Kick.nearest_miss(self, receiver: Track) -> Int {
+  claim is_nearest_miss(result, self, receiver)
+
+  var least: Int = distance(@from, receiver.position(@time))
+  for elapsed in 1..@rolling_time() + 1 {
+    invariant any sooner in 0..elapsed { miss_at(self, receiver, sooner) == least }
+    invariant every sooner in 0..elapsed { miss_at(self, receiver, sooner) >= least }
+
+    least = min(least, distance(@from, receiver.position(@time + elapsed)) - @rolled(elapsed))
+  }
+
+  least
+}
+
 // Where the receiver goes after the ball arrives doesn't matter.
 pub proof fn aim_ignores_the_future(flight: Flight, a: Track, b: Track, time: Int) {
   require agree_until(a, b, time), ends_by(flight, time)

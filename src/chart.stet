@@ -51,7 +51,7 @@ pub fn draw(stage: Stage, play: Play, timeline: Timeline, width: F64) -> Html {
   for attempt in timeline.attempts {
     (start, end) = match attempt.verdict {
       :safe(flight, _) | :risky(flight, _) => (flight.kick.time, flight.arrival())
-      :unreachable(kick, _) => (kick.time, kick.time + kick.rolling_time())
+      :unreachable(kick, _, _) => (kick.time, kick.time + kick.rolling_time())
     }
 
     marks.push(bar(axis, 0, (start, end), "solid {attempt.verdict.rating().name}", 16.0))

@@ -18,7 +18,7 @@ pub fn draw(stage: Stage, play: Play, timeline: Timeline) -> Html {
       :risky(flight, threats) => for threat in threats {
         ghosts.push(sprint(stage, play, flight.kick.time, threat))
       }
-      :unreachable(kick, receiver_at) => ghosts.push(dying_ball(stage, kick, receiver_at))
+      :unreachable(kick, receiver_at, _) => ghosts.push(dying_ball(stage, kick, receiver_at))
     }
   }
 

@@ -59,7 +59,7 @@ fn end_of(play: Play, timeline: Timeline) -> Time {
     if play.actions[event.action].deed is not :chase(_) { end = max(end, time) }
   }
 
-  if timeline.attempts.last()?.verdict is some(:unreachable(kick, _)) {
+  if timeline.attempts.last()?.verdict is some(:unreachable(kick, _, _)) {
     end = max(end, kick.time + kick.rolling_time())
   }
 

@@ -171,7 +171,8 @@ test "a defender's trail stands out from the grass and its stripes" {
 test "the picture says what the report says" {
   svg = drawn("run Ben to 40,10\npass Ana to Ben\npass Ben to Cal")
   expect svg.contains(">pass 1 (Ana to Ben): UNREACHABLE<")
-  expect svg.contains("11.0 m short of Ben. Ana keeps the ball.")
+  expect svg.contains("11.0 m short of Ben. At its nearest, it&#39;s 7.0 m short. Ana keeps the<")
+  expect svg.contains(">ball. A kick of 12 m/s would be safe.<")
   expect svg.contains(">Not played: pass 2 (Ben to Cal).<")
   expect drawn("defender Eli at 19,10 speed 4\nmark Eli on Ben\npass Ana to Ben")
     .contains("at 16.0,10.0. Eli is 1.5 m from Ben as it arrives.")
@@ -246,7 +247,7 @@ test "the finished picture marks each pass by its verdict, with a cross for each
     (rating, label, crosses) = match attempt.verdict {
       :safe(_, _) => ("safe", "", 0)
       :risky(_, threats) => ("risky", " !", threats.size)
-      :unreachable(_, _) => ("unreachable", " ?", 0)
+      :unreachable(_, _, _) => ("unreachable", " ?", 0)
     }
 
     // The passes with one rating are in the play's order, and their numbers follow them.

@@ -14,8 +14,8 @@ fn meters(length: Int) -> Text { (F64(length) / F64(meter)).to_fixed(1) }
 
 fn place(point: Point) -> Text { "{meters(point.x)},{meters(point.y)}" }
 
-// Rounds up, so that a miss never reads as 0.
-fn shortfall(length: Int) -> Text { "{meters(length.round_up(meter / 10))} m short" }
+// Rounds up, and never reads as 0, even for a receiver who outruns the ball from the passer's spot.
+fn shortfall(length: Int) -> Text { "{meters(max(length, 1).round_up(meter / 10))} m short" }
 
 // Rounds a half up, where a float would take 1.45 down.
 fn nearest_tenth(length: Int) -> Text {
@@ -56,11 +56,13 @@ pub fn details(play: Play, attempt: Attempt) -> List<Text> {
       time = seconds(flight.kick.time + threat.chance.elapsed)
       sentences.push("{name} can cut it out at {time} at {place(threat.chance.at)}.")
     }
-    :unreachable(kick, receiver_at) => {
+    :unreachable(kick, receiver_at, nearest_miss) => {
       passer = play.players[play.actions[attempt.action].player].name
       short = shortfall(distance(kick.from, receiver_at) - kick.range())
       stop = "the ball would stop after {meters(kick.range())} m"
       sentences.push("Kicked at {seconds(kick.time)}, {stop}, {short} of {receiver}.")
+      at_nearest = shortfall(nearest_miss)
+      if at_nearest != short { sentences.push("At its nearest, it's {at_nearest}.") }
       sentences.push("{passer} keeps the ball.")
     }
   }

@@ -37,11 +37,23 @@ test "an unreachable pass says how short it falls, and what it prevents" {
     == """
       pass 1 (Ana to Ben): UNREACHABLE
         Kicked at 0.00 s, the ball would stop after 25.0 m, 11.0 m short of Ben.
+        At its nearest, it's 7.0 m short.
         Ana keeps the ball.
         A kick of 12 m/s would be safe.
       Cal's run: not played
       pass 2 (Ben to Cal): not played
       """
+}
+
+test "the nearest miss is left out if it reads the same, even though it's less" {
+  expect summary_of("{each("", "run Ben to 16.05,10 wait 2.95")}\npass Ana to Ben kick 5.995")
+    .contains("after 9.0 m, 7.1 m short of Ben.\n  Ana keeps the ball.")
+}
+
+test "a receiver who outruns the ball is nearest at the kick, and never 0.0 m from it" {
+  (x, nearest) = each((0, "0.1"), (3, "3.0"))
+  expect summary_of("player Eli at {x},10 speed 5\nrun Eli to 40,10\npass Ana to Eli kick 4")
+    .contains("\n  At its nearest, it's {nearest} m short.\n")
 }
 
 test "a run whose count is too short says how long it takes, unless it isn't played" {
