@@ -38,3 +38,18 @@ code=0
 [ "$(grep -c 'these cues wait on each other' report)" = 5001 ]
 [ "$(grep -c '^  line .* waits for ' report)" = 25000 ]
 [ "$(grep -c Stuck report)" = 0 ]
+
+# 100,000 marks and presses that take no time are all named, in a play whose lines end in lone CRs.
+# Its pass rolls for a minute, and Eli runs away from it.
+awk 'BEGIN {
+  printf "pitch 200 by 200\rslowing 0.1\rplayer Ana at 0,0 speed 5\r"
+  printf "player Eli at 1,0 speed 15\rdefender Dev at 9,9 speed 5\r"
+  for (i = 0; i < 50000; i++) printf "mark Dev on Eli\rpress Dev\r"
+  printf "run Dev to 1,1\rrun Eli to 200,0\rpass Ana to Eli kick 6\r"
+}' > instant.play
+
+"$PROGRAM" instant.play -o instant.svg 2> report
+[ "$(grep -c ': TAKES NO TIME$' report)" = 100000 ]
+[ "$(grep -c ': TAKES NO TIME<' instant.svg)" = 100000 ]
+[ "$(tail -n 1 report)" = '  Line 100006 ends it as it starts. Give that line a later cue or a wait.' ]
+grep -qF "At its nearest, it's 1.0 m short." report
