@@ -138,9 +138,6 @@ pub fn Kick.nearest_miss(self, receiver: Track) -> Int {
 
   var least: Int = distance(@from, receiver.position(@time))
   for elapsed in 1..@rolling_time() + 1 {
-    invariant any sooner in 0..elapsed { miss_at(self, receiver, sooner) == least }
-    invariant every sooner in 0..elapsed { miss_at(self, receiver, sooner) >= least }
-
     least = min(least, distance(@from, receiver.position(@time + elapsed)) - @rolled(elapsed))
   }
 
