@@ -1,7 +1,12 @@
 # Notes
 
 ## Open questions
-None.
+- **Does an unreachable pass's nearest miss count the moment of the kick?** It does now. So a
+  receiver 3 m away who outruns the ball reads "3.0 m short", where a millisecond later it would
+  round up to 3.1. One who sets off from the passer's spot reads 0.1.
+- **Should a run that's just right be late if it has many legs?** Each leg is rounded up to a
+  millisecond, so more than ten can use up the 0.01 s. Thirty legs of 1 m at 3 m/s take 10.02 s, and
+  are called late for a count of 10, since the rule goes by when the run ends.
 
 ## Rules that must always hold
 1. The ball is always with exactly one player, or traveling between two.
@@ -31,8 +36,7 @@ None.
 - A run with a count (`in`) sets off from wherever the player is, keeps one pace however slow, and
   arrives when the time is up. If its route has no length, they stand for the time.
 - A count is too short if the same run at top speed takes longer, with each leg rounded up to a
-  millisecond. So three legs of 1 m at 3 m/s take 1.002 s for a count of 1. That's within the
-  0.01 s that isn't called late, but the roundings of more than ten legs can add up to more.
+  millisecond. So three legs of 1 m at 3 m/s take 1.002 s for a count of 1, but aren't called late.
 - A count that's too short isn't a mistake. The run is at top speed, and `arrives` is when the
   player really gets there.
 - A count's legs stray more than a millisecond from their shares only when no timing could do
@@ -42,8 +46,6 @@ None.
 - A ball's last fraction of a millisecond doesn't count, so a receiver who's within 0.01 mm of where
   it would stop may be called unreachable.
 - The report rounds a shortfall up to 0.1 m, so a defender who misses by 1 cm is "0.1 m short".
-- An unreachable pass's nearest miss counts the moment of the kick too. So a receiver 3 m away who
-  outruns the ball reads "3.0 m short", and one who sets off from the passer's spot reads 0.1.
 - Only passes are judged. A defender never tackles a player who has the ball, and teammates never
   block a pass.
 - While defenders react they keep to their own run, mark or press. A sprint for the ball is at their

@@ -70,8 +70,8 @@ To say "be at the cone in three", give a run a count with `in`, before any `when
 The count begins when the run starts. The player sets off from wherever they are, keeps one steady
 pace over the whole route, and arrives when the time is up. If the route has no length, they stand
 for the time. Nobody runs faster than their listed speed, so if the count is too short they go at
-top speed and arrive late. Whatever waits for them to arrive goes later too. If the run ends more than
-0.01 s after its count is up, the report and the picture call it late, and say how long it takes:
+top speed and take longer. Whatever waits for them to arrive goes later too. If the run ends more
+than 0.01 s after its count is up, the report and the picture call it late, and give its time:
 
     Ben's run: LATE
       Ben can't run faster than 6 m/s, so it takes 2.523 s and not 2 s.
@@ -123,8 +123,9 @@ milliseconds, and places in whole micrometers.
 
 **Proved,** for every `-o`: the picture only replaces an ordinary file that was empty or began with
 `<svg` when the program last looked, and the program changes files in no other way. It looks just
-before it saves, and can't see what another program writes after that. That no play begins with
-`<svg`, and that an old picture does get replaced, are only tested.
+before it saves, and can't see what another program writes after that. Standard output and standard
+error aren't checked, and go wherever the shell sends them. That no play begins with `<svg`, and
+that an old picture does get replaced, are only tested.
 
 **Proved,** for every play that's drawn:
 - Each run, mark, press and pass starts just when its cues, its turn and its wait say. It's only
@@ -197,6 +198,9 @@ draw nothing.
 
 The claims are at the top of `resolve` in src/timeline.stet, and their terms are in
 src/promises.stet, src/schedule.stet, src/running.stet, src/pacing.stet, src/chasing.stet and
-src/verdict.stet. src/model.tests works generated plays out again in floats, with none of the
-program's geometry. It checks and then uses the program's leg times for a count, and takes each step
-of a marker or presser from where the program put them.
+src/verdict.stet. The one about marks that take no time is on `instant_chases`, below `resolve`, and
+those about saving are in src/main.stet.
+
+src/model.tests works generated plays out again in floats, with none of the program's geometry. It
+checks and then uses the program's leg times for a count, and takes each step of a marker or presser
+from where the program put them.
