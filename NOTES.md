@@ -1,13 +1,5 @@
 # Notes
 
-## Open questions
-- **Does an unreachable pass's nearest miss count the moment of the kick?** It does now. So a
-  receiver 3 m away who outruns the ball reads "3.0 m short", where a millisecond later it would
-  round up to 3.1. One who sets off from the passer's spot reads 0.1.
-- **Should a run that's just right be late if it has many legs?** Each leg is rounded up to a
-  millisecond, so more than ten can use up the 0.01 s. Thirty legs of 1 m at 3 m/s take 10.02 s, and
-  are called late for a count of 10, since the rule goes by when the run ends.
-
 ## Rules that must always hold
 1. The ball is always with exactly one player, or traveling between two.
 2. Nobody runs faster than their listed speed.
@@ -45,7 +37,8 @@
   can spare. The run still arrives on time, and those others are a little quicker.
 - A ball's last fraction of a millisecond doesn't count, so a receiver who's within 0.01 mm of where
   it would stop may be called unreachable.
-- The report rounds a shortfall up to 0.1 m, so a defender who misses by 1 cm is "0.1 m short".
+- The report rounds a shortfall up to 0.1 m, so a defender who misses by 1 cm is "0.1 m short". It
+  never reads 0.0, even for a receiver who outruns the ball from the passer's spot.
 - Only passes are judged. A defender never tackles a player who has the ball, and teammates never
   block a pass.
 - While defenders react they keep to their own run, mark or press. A sprint for the ball is at their

@@ -76,6 +76,10 @@ than 0.01 s after its count is up, the report and the picture call it late, and 
     Ben's run: LATE
       Ben can't run faster than 6 m/s, so it takes 2.523 s and not 2 s.
 
+A run is late by when it really ends, however many legs it has. A leg goes from one stop to the
+next, and at top speed its time is rounded up to a millisecond. So with more than ten legs, a count
+that's just right can be called late: thirty legs of 1 m at 3 m/s take 10.02 s, and not 10 s.
+
 A mark or press has no end of its own. The defender's next line waits only for it to start, and ends
 it by starting, so this marks for two seconds and then runs from wherever that left Dev:
 
@@ -110,7 +114,8 @@ reach of the ball no later than the receiver does. Otherwise it's **safe**.
 
 An unreachable pass says how far short of the receiver the ball would stop. They may have run on by
 then, so if it reads differently, the report and the picture also give the least that it's short
-while it rolls. That's the receiver's distance from the kick, less the distance rolled:
+while it rolls, counting the moment of the kick. That's the receiver's distance from the kick, less
+the distance rolled:
 
     Kicked at 0.00 s, the ball would stop after 36.0 m, 9.4 m short of Ben.
     At its nearest, it's 0.7 m short.
