@@ -12,6 +12,13 @@ import ./threat { Reaction }
 // A point in whole meters.
 pub fn spot(x: Int, y: Int) -> Point { Point { x: x * meter, y: y * meter } }
 
+// Two attackers who stand 15 m apart, on lines 1 and 2.
+pub const ana_and_ben = """
+  player Ana at 5,10 speed 5
+  player Ben at 20,10 speed 6
+
+  """
+
 // Three attackers and a defender, on lines 1 to 4.
 pub const team = """
   player Ana at 0,10 speed 5

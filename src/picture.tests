@@ -339,3 +339,27 @@ test "a risky pass keeps its number on a line that's too crowded for them all" {
   expect badges(svg).map(badge => badge.label).filter(label => label.ends_with("!"))
     == ["{risky + 1} !"]
 }
+
+test "a play with every number at one of its limits is drawn" {
+  set_time_limit(120s)
+  (side, speed) = (each(5, 200), each("0.1", "15"))
+  play = notation.parse("""
+    pitch {side} by {side}
+    kick {each(1, 50)}
+    slowing {each("0.1", "20")}
+    reaction {each(0, 5)}
+    reach {each(0, 5)}
+    player Ana at 0,0 speed {speed}
+    player Ben at {side},{side} speed {speed}
+    defender Dev at 0,{side} speed {speed}
+    run Ben to 0,{side} then {side},0
+    run Dev to {side},0 when Ben receives wait 600
+    defender Eli at {side},0 speed {speed}
+    mark Eli on Ben gap 0
+    press Eli gap 20 wait 600
+    pass Ana to Ben
+    pass Ben to Ana when Ben arrives wait 600
+    """)
+  svg = draw(play, resolve(play))
+  expect not svg.contains("NaN") and not svg.contains("Infinity")
+}
