@@ -1,13 +1,13 @@
 // Runs the real main on a simulated machine, to test its input, its exit codes and its saving.
 // The tests in plays/ use these helpers to run whole plays, with a file for each subject.
 import server/scenarios { CommandResult, run_command }
-import ./fixtures { team }
+import ./fixtures { ana_and_ben, team }
 
-const simple = "player Ana at 0,0 speed 5\nplayer Ben at 11,0 speed 5\npass Ana to Ben\n"
+const simple = ana_and_ben + "pass Ana to Ben\n"
 
 const simple_report = """
   pass 1 (Ana to Ben): safe
-    Kicked at 0.00 s from 0.0,0.0, and received at 1.00 s at 11.0,0.0.
+    Kicked at 0.00 s from 5.0,10.0, and received at 1.42 s at 20.0,10.0.
 
   """
 
@@ -29,6 +29,39 @@ test "a play comes from a file or from standard input" with scenarios {
     expect printed.exit_code == 0 and printed.stderr == simple_report
     expect printed.stdout.starts_with("<svg ") and printed.stdout.ends_with("</svg>\n")
     expect run_command("-", input: simple) == printed
+  })
+}
+
+test "a missing file or operand exits with 2" with scenarios {
+  with_tool(() => {
+    expect run_command("x")
+      == CommandResult { exit_code: 2, stderr: "passes: \"x\": no such file or folder\n" }
+    expect run_command("").exit_code == 2
+    expect run_command("--help").stdout.contains("usage")
+  })
+}
+
+test "a mistake in the play exits with 1" with scenarios {
+  with_tool(() => {
+    expect run_command("-", input: team + "pass Ana to Bo")
+      == CommandResult { exit_code: 1, stderr: "passes: line 5: no player is called Bo\n" }
+
+    scenarios.write_file("latin", [u8(0xe9)])
+    expect run_command("latin")
+      == CommandResult { exit_code: 1, stderr: "passes: the play isn't UTF-8 text\n" }
+  })
+}
+
+test "cues that wait on each other exit with 1" with scenarios {
+  play = team + "run Ben to 1,1 when Ben receives\npass Ana to Ben when Ben starts"
+  stderr = """
+    passes: these cues wait on each other:
+      line 5: Ben's run waits for pass 1 (Ana to Ben) to be received
+      line 6: pass 1 (Ana to Ben) waits for Ben's run to start
+
+    """
+  with_tool(() => {
+    expect run_command("-", input: play) == CommandResult { exit_code: 1, stderr }
   })
 }
 
@@ -56,34 +89,27 @@ test "a play that comes on standard input isn't overwritten either" with scenari
   })
 }
 
-const a_play = "player Ana at 5,10 speed 5\nplayer Ben at 20,10 speed 6\npass Ana to Ben\n"
-
 test "-o doesn't replace another play" with scenarios {
   with_tool(() => {
-    scenarios.write_file("a.play", a_play)
-    scenarios.write_file("b.play", a_play.replace("Ana to Ben", "Ben to Ana"))
+    scenarios.write_file("a.play", simple)
+    scenarios.write_file("b.play", simple.replace("Ana to Ben", "Ben to Ana"))
     name = each("a.play", "./a.play")
     stderr = "passes: {name} isn't a picture, so it wasn't replaced\n"
     expect run_command("-o {name} b.play") == CommandResult { exit_code: 2, stderr }
-    expect scenarios.read_file("a.play") == a_play
+    expect scenarios.read_file("a.play") == simple
   })
 }
 
 test "-o replaces an old picture" with scenarios {
   with_tool(() => {
     scenarios.write_file("old.svg", "<svg xmlns='http://www.w3.org/2000/svg'></svg>\n")
-    stderr = """
-      pass 1 (Ana to Ben): safe
-        Kicked at 0.00 s from 5.0,10.0, and received at 1.42 s at 20.0,10.0.
-
-      """
-    expect run_command("- -o old.svg", input: a_play) == CommandResult { stderr }
-    expect scenarios.read_file("old.svg") == run_command("-", input: a_play).stdout
+    expect run_command("- -o old.svg", input: simple) == CommandResult { stderr: simple_report }
+    expect scenarios.read_file("old.svg") == run_command("-", input: simple).stdout
   })
 }
 
 // Files are made of these, so that many of them are plays, pictures or nearly pictures.
-const file_pieces: List<Text> = ["<svg", "<sv", "g", "<SVG", "<?xml", " ", "\n", "\u{feff}", a_play]
+const file_pieces: List<Text> = ["<svg", "<sv", "g", "<SVG", "<?xml", " ", "\n", "\u{feff}", simple]
 
 test "-o replaces a file just when it's empty or begins with <svg" (picks: List<u8>, tail: List<u8>)
     with scenarios {
@@ -105,37 +131,4 @@ test "-o replaces a file just when it's empty or begins with <svg" (picks: List<
 
 test "a picture that can't be saved exits with 3" with scenarios {
   with_tool(() => { expect run_command("in -o nowhere/out.svg").exit_code == 3 })
-}
-
-test "a mistake in the play exits with 1" with scenarios {
-  with_tool(() => {
-    expect run_command("-", input: team + "pass Ana to Bo")
-      == CommandResult { exit_code: 1, stderr: "passes: line 5: no player is called Bo\n" }
-
-    scenarios.write_file("latin", [u8(0xe9)])
-    expect run_command("latin")
-      == CommandResult { exit_code: 1, stderr: "passes: the play isn't UTF-8 text\n" }
-  })
-}
-
-test "cues that wait on each other exit with 1" with scenarios {
-  play = team + "run Ben to 1,1 when Ben receives\npass Ana to Ben when Ben starts"
-  stderr = """
-    passes: these cues wait on each other:
-      line 5: Ben's run waits for pass 1 (Ana to Ben) to be received
-      line 6: pass 1 (Ana to Ben) waits for Ben's run to start
-
-    """
-  with_tool(() => {
-    expect run_command("-", input: play) == CommandResult { exit_code: 1, stderr }
-  })
-}
-
-test "a missing file or operand exits with 2" with scenarios {
-  with_tool(() => {
-    expect run_command("x")
-      == CommandResult { exit_code: 2, stderr: "passes: \"x\": no such file or folder\n" }
-    expect run_command("").exit_code == 2
-    expect run_command("--help").stdout.contains("usage")
-  })
 }
