@@ -129,6 +129,31 @@ test "-o replaces a file just when it's empty or begins with <svg" (picks: List<
   })
 }
 
+test "a circle of cues is reported after a copy of the play is refused, but before any other file"
+    with scenarios {
+  play = ana_and_ben + "run Ben to 25,10 when Ben receives\npass Ana to Ben when Ben arrives\n"
+  circle = """
+    these cues wait on each other:
+      line 3: Ben's run waits for pass 1 (Ana to Ben) to be received
+      line 4: pass 1 (Ana to Ben) waits for Ben's run to end
+    """
+  with_tool(() => {
+    scenarios.write_file("a.play", play)
+    scenarios.write_file("copy.play", play)
+    scenarios.write_file("notes.txt", "Bring the bibs.\n")
+    expect run_command("a.play -o copy.play")
+      == CommandResult { exit_code: 2, stderr: "passes: the SVG would overwrite the play\n" }
+    expect run_command("a.play -o notes.txt")
+      == CommandResult { exit_code: 1, stderr: "passes: {circle}\n" }
+    expect scenarios.read_file("copy.play") == play
+    expect scenarios.read_file("notes.txt") == "Bring the bibs.\n"
+  })
+}
+
 test "a picture that can't be saved exits with 3" with scenarios {
-  with_tool(() => { expect run_command("in -o nowhere/out.svg").exit_code == 3 })
+  with_tool(() => {
+    result = run_command("{each("in", "-")} -o nowhere/out.svg", input: simple)
+    expect result.exit_code == 3 and result.stdout == ""
+    expect result.stderr.contains("the SVG wasn't written")
+  })
 }

@@ -112,6 +112,21 @@ test "a run is only late if it ends more than 0.01 s after its count is up" with
   expect_report(play, 0, words)
 }
 
+test "a run is late by when it really ends, however many legs it has" with scenarios {
+  stops = List.filled_by(30, leg => "{6 + leg},5").join(" then ")
+  play = """
+    player Ana at 5,10 speed 5
+    player Ben at 5,5 speed 3
+    run Ben to {stops} in 10
+    pass Ana to Ben
+    """
+  words = """
+    Ben's run: LATE
+      Ben can't run faster than 3 m/s, so it takes 10.02 s and not 10 s.
+    """
+  expect_report(play, 0, words)
+}
+
 test "a run can't have both a count and a speed" with scenarios {
   play = """
     player Ana at 5,10 speed 5
