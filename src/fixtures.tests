@@ -5,7 +5,7 @@ import ./geometry { Point, meter }
 import ./notation
 import ./pacing { Pace }
 import ./play {
-  Action, Chase, Deed, Event, Pass, Phase, Play, Player, Run, Settings, Target, ordinal,
+  Action, Chase, Deed, Event, Pass, Phase, Play, Player, PlayerId, Run, Settings, Target, ordinal,
 }
 import ./threat { Reaction }
 
@@ -28,19 +28,17 @@ pub const team = """
 
   """
 
-// The makings of a generated action. Each number is taken modulo its count of choices.
-pub data Step {
-  is_pass: Bool,
-  player: u8,
-  stops: [(u8, u8); 2],
-  pace: u8,
-  cues: [(u8, Phase)?; 2],
-  wait: u8,
-  chase: u8? = none,   // It chooses a target, and makes what would be a run a mark or a press.
-  count: u16? = none,  // A run has this in place of a speed. It's often too short.
-}
+// The makings of a generated line. Each number is taken modulo its count of choices, and `ease` is
+// how much slower than the most a player goes, or the ball is kicked.
+pub data Step { move: Move, cues: [(u8, Phase)?; 2], wait: u8 }
 
-fn Step.is_chase(self) -> Bool { not @is_pass and @chase is not none }
+pub type Move = pass(PassMove) | run(RunMove) | chase(ChaseMove)
+
+pub data PassMove { receiver: u8, ease: u8 }
+pub data RunMove { runner: u8, stops: [(u8, u8); 2], pace: RunPace }
+pub data ChaseMove { defender: u8, target: u8, gap: u8, ease: u8 }
+
+pub type RunPace = speed(ease: u8) | count(u16)  // A count is often too short.
 
 fn spot_from(bytes: (u8, u8)) -> Point { spot(bytes.0 % 31, bytes.1 % 21) }
 
@@ -59,58 +57,68 @@ pub fn generated_play(starts: [(u8, u8); 5], steps: [Step], may_look_ahead: Bool
 
   var holder = 0, pass_count = 0, run_counts = [0; 5]
   for id, step in steps {
-    choices = if may_look_ahead { steps.size } else { id }
-    var cues = List<Event>()
-    for cue in step.cues {
-      if choices > 0 and cue is some((action, phase)) and not steps[action % choices].is_chase() {
-        cues.push(Event { action: action % choices, phase })
+    (player, deed, number): (PlayerId, Deed, Int) = match step.move {
+      :pass(move) => {
+        passer = replace(edit holder, (holder + 1 + Int(move.receiver) % 2) % 3)
+        pass_count += 1
+        (passer, :pass(Pass { receiver: holder, kick: 16_000 - 40 * Int(move.ease) }), pass_count)
+      }
+      :run(move) => {
+        runner = Int(move.runner) % 5
+        run_counts[runner] += 1
+        (runner, :run(move.run_by(play.players[runner])), run_counts[runner])
+      }
+      :chase(move) => {
+        defender = 3 + Int(move.defender) % 2
+        (defender, :chase(move.chase_by(play.players[defender])), 0)
       }
     }
 
-    mover = if step.is_chase() { 3 + Int(step.player) % 2 } else { Int(step.player) % 5 }
-    player = if step.is_pass { holder } else { mover }
-    speed = play.players[player].speed - 7 * Int(step.pace)
-    deed: Deed = if step.is_pass {
-      holder = (holder + 1 + Int(step.player) % 2) % 3
-      pass_count += 1
-      :pass(Pass { receiver: holder, kick: 16_000 - 40 * Int(step.pace) })
-    } else if step.chase is some(choice) {
-      target: Target = if choice % 5 < 3 { :player(choice % 5) } else { :ball }
-      :chase(Chase { target, gap: Int(step.stops[0].0) % 16 * meter / 4, speed })
-    } else {
-      run_counts[player] += 1
-      stops = step.stops.map(stop => spot_from(stop))
-      pace: Pace = if step.count is some(count) {
-        :count(100 + count % 20_000)
-      } else {
-        :speed(speed)
-      }
-
-      :run(Run { stops, pace })
-    }
-
-    number = if step.is_pass {
-      pass_count
-    } else if step.is_chase() {
-      0
-    } else {
-      run_counts[player]
-    }
-
+    cues = step.cues_among(if may_look_ahead { steps } else { steps[..id] })
     play.actions.push(Action { line: id + 1, player, deed, number, cues, wait: 7 * Int(step.wait) })
   }
 
   play
 }
 
-type Millimeters = Int where 0 <= it <= 5000
+fn eased(player: Player, ease: u8) -> Int { player.speed - 7 * Int(ease) }
 
-// The makings of a whole play. A setting that's none keeps its default. `last` is always a pass, so
-// its `is_pass` is free to choose whether cues may look ahead.
+fn RunMove.run_by(self, runner: Player) -> Run {
+  pace: Pace = match @pace {
+    :speed(ease) => :speed(eased(runner, ease))
+    :count(count) => :count(100 + count % 20_000)
+  }
+
+  Run { stops: @stops.map(stop => spot_from(stop)), pace }
+}
+
+fn ChaseMove.chase_by(self, defender: Player) -> Chase {
+  target: Target = if @target % 5 < 3 { :player(@target % 5) } else { :ball }
+  Chase { target, gap: Int(@gap) % 16 * meter / 4, speed: eased(defender, @ease) }
+}
+
+// A cue can't name a mark or a press, so one that would is left out.
+fn Step.cues_among(self, steps: [Step]) -> List<Event> {
+  var cues = List<Event>()
+  if steps.is_empty() { return cues }
+  for cue in @cues {
+    (choice, phase) = cue else continue
+    action = choice % steps.size
+    if steps[action].move is not :chase(_) { cues.push(Event { action, phase }) }
+  }
+
+  cues
+}
+
+type Millimeters = Int where 0 <= it <= 5000
+type PassStep = Step where it.move is :pass(_)
+
+// The makings of a whole play. A setting that's none keeps its default.
 pub data Sketch {
   starts: [(u8, u8); 5],
-  last: Step,
   steps: List<Step>,
+  last: PassStep,  // Every play needs a pass.
+  may_look_ahead: Bool,
   slowing: Slowing?,
   reaction: Reaction?,
   reach: Millimeters?,
@@ -121,8 +129,9 @@ pub fn seeded_sketch(seed: Int) -> Sketch {
   var rng = random.new(u64(seed))
   Sketch {
     starts: [pair(edit rng), pair(edit rng), pair(edit rng), pair(edit rng), pair(edit rng)],
-    last: Step { ..seeded_step(edit rng), is_pass: false },
-    steps: List.filled_by(rng.below(13), _ => seeded_step(edit rng)),
+    last: seeded_step(edit rng, [:pass]),
+    steps: List.filled_by(rng.below(13), _ => seeded_step(edit rng, [:pass, :run, :run])),
+    may_look_ahead: false,
     slowing: 100 + rng.below(5000),
     reaction: rng.below(1500),
     reach: if rng.below(4) == 0 { 0 } else { rng.below(1500) },
@@ -133,7 +142,7 @@ pub fn seeded_sketch(seed: Int) -> Sketch {
 pub fn chasing_sketch(seed: Int) -> Sketch {
   var sketch = seeded_sketch(seed), rng = random.new(u64(seed + 1_000_000))
   for _ in 0..4 {
-    step = Step { ..seeded_step(edit rng), is_pass: false, chase: byte(edit rng) }
+    step = seeded_step(edit rng, [:chase])
     sketch.steps.insert(rng.below(sketch.steps.size + 1), step)
   }
 
@@ -144,7 +153,9 @@ pub fn chasing_sketch(seed: Int) -> Sketch {
 pub fn counting_sketch(seed: Int) -> Sketch {
   var sketch = chasing_sketch(seed), rng = random.new(u64(seed + 2_000_000))
   for edit step in sketch.steps {
-    if rng.below(4) > 0 { step.count = u16(rng.below(20_000)) }
+    if rng.below(4) == 0 { continue }
+    count = u16(rng.below(20_000))
+    if edit step.move is :run(run) { run.pace = :count(count) }
   }
 
   sketch
@@ -164,15 +175,20 @@ fn byte(edit rng: random.Rng) -> u8 { u8(rng.below(256)) }
 
 fn pair(edit rng: random.Rng) -> (u8, u8) { (byte(edit rng), byte(edit rng)) }
 
-fn seeded_step(edit rng: random.Rng) -> Step {
-  Step {
-    is_pass: rng.below(3) == 0,
-    player: byte(edit rng),
-    stops: [pair(edit rng), pair(edit rng)],
-    pace: byte(edit rng),
-    cues: [seeded_cue(edit rng), seeded_cue(edit rng)],
-    wait: byte(edit rng),
+type Kind = pass | run | chase
+
+// It's of one of these kinds.
+fn seeded_step(edit rng: random.Rng, kinds: [Kind]) -> Step {
+  kind = kinds[rng.below(kinds.size)]
+  (player, stops, ease) = (byte(edit rng), [pair(edit rng), pair(edit rng)], byte(edit rng))
+  (cues, wait) = ([seeded_cue(edit rng), seeded_cue(edit rng)], byte(edit rng))
+  move: Move = match kind {
+    :pass => :pass(PassMove { receiver: player, ease })
+    :run => :run(RunMove { runner: player, stops, pace: :speed(ease) })
+    :chase => :chase(ChaseMove { defender: player, target: byte(edit rng), gap: stops[0].0, ease })
   }
+
+  Step { move, cues, wait }
 }
 
 fn seeded_cue(edit rng: random.Rng) -> (u8, Phase)? {
@@ -181,9 +197,7 @@ fn seeded_cue(edit rng: random.Rng) -> (u8, Phase)? {
 
 // The play that's meant, which hasn't been through the notation.
 pub fn Sketch.intended(self) -> Play {
-  var all = copy @steps.first_items(12)
-  all.push(Step { ..@last, is_pass: true })
-  var play = generated_play(@starts, all, may_look_ahead: @last.is_pass)
+  var play = generated_play(@starts, @steps.first_items(12) + [@last], @may_look_ahead)
   if @slowing is some(slowing) { play.settings.slowing = slowing }
   if @reaction is some(reaction) { play.settings.defending.reaction = reaction }
   if @reach is some(reach) { play.settings.defending.reach = reach * 1000 }
