@@ -124,8 +124,25 @@ pub data Sketch {
   reach: Millimeters?,
 }
 
-// A sketch whose numbers are spread evenly, and whose cues don't look ahead.
-pub fn seeded_sketch(seed: Int) -> Sketch {
+// What a seeded play can have besides passes and runs at a speed.
+pub type Extra =
+  | chases     // Four marks or presses are put among its lines.
+  | counts     // Most of its runs have a count.
+  | few_waits  // Most of its lines have no wait, so that many start in the same millisecond.
+
+// A play whose numbers are spread evenly, and whose cues can't wait on each other.
+pub fn seeded_play(seed: Int, extras: [Extra] = []) -> Play {
+  var sketch = seeded_sketch(seed)
+  for extra in extras {
+    // Each extra has random numbers of its own, so a new one won't change the plays without it.
+    var rng = random.new(u64(seed + 1_000_000 * (Int(extra) + 1)))
+    sketch.add(extra, edit rng)
+  }
+
+  sketch.play()
+}
+
+fn seeded_sketch(seed: Int) -> Sketch {
   var rng = random.new(u64(seed))
   Sketch {
     starts: [pair(edit rng), pair(edit rng), pair(edit rng), pair(edit rng), pair(edit rng)],
@@ -138,37 +155,21 @@ pub fn seeded_sketch(seed: Int) -> Sketch {
   }
 }
 
-// The same, with marks and presses among its steps.
-pub fn chasing_sketch(seed: Int) -> Sketch {
-  var sketch = seeded_sketch(seed), rng = random.new(u64(seed + 1_000_000))
-  for _ in 0..4 {
-    step = seeded_step(edit rng, [:chase])
-    sketch.steps.insert(rng.below(sketch.steps.size + 1), step)
+fn Sketch.add(edit self, extra: Extra, edit rng: random.Rng) {
+  match extra {
+    :chases => for _ in 0..4 {
+      step = seeded_step(edit rng, [:chase])
+      @steps.insert(rng.below(@steps.size + 1), step)
+    }
+    :counts => for edit step in @steps {
+      if rng.below(4) == 0 { continue }
+      count = u16(rng.below(20_000))
+      if edit step.move is :run(run) { run.pace = :count(count) }
+    }
+    :few_waits => for edit step in @steps {
+      if rng.below(4) > 0 { step.wait = 0 }
+    }
   }
-
-  sketch
-}
-
-// The same again, with counts for most of its runs.
-pub fn counting_sketch(seed: Int) -> Sketch {
-  var sketch = chasing_sketch(seed), rng = random.new(u64(seed + 2_000_000))
-  for edit step in sketch.steps {
-    if rng.below(4) == 0 { continue }
-    count = u16(rng.below(20_000))
-    if edit step.move is :run(run) { run.pace = :count(count) }
-  }
-
-  sketch
-}
-
-// The same again, with few waits, so that many lines start in the same millisecond.
-pub fn hasty_sketch(seed: Int) -> Sketch {
-  var sketch = counting_sketch(seed), rng = random.new(u64(seed + 3_000_000))
-  for edit step in sketch.steps {
-    if rng.below(4) > 0 { step.wait = 0 }
-  }
-
-  sketch
 }
 
 fn byte(edit rng: random.Rng) -> u8 { u8(rng.below(256)) }

@@ -2,7 +2,7 @@
 // start from the timeline, and uses none of the code for tracks, the ball or verdicts. A chase is
 // checked a step at a time, from the program's places, so that roundings don't add up. A count
 // leaves a millisecond's choice for each leg, so the program's choice is checked and then used.
-import ./fixtures { Sketch, chasing_sketch, counting_sketch, hasty_sketch, seeded_sketch, team }
+import ./fixtures { Sketch, seeded_play, team }
 import ./geometry { Point }
 import ./notation
 import ./picture
@@ -301,7 +301,7 @@ test "a generated play agrees with the model" (sketch: Sketch) {
 test "plays that use the whole pitch agree with the model, whatever their verdicts" {
   var ratings = Map<Rating, Int>()
   for seed in 0..150 {
-    play = seeded_sketch(seed).play()
+    play = seeded_play(seed)
     timeline = resolve(play)
     expect_agreement(play, timeline)
     for attempt in timeline.attempts { ratings.increment(attempt.verdict.rating()) }
@@ -313,7 +313,7 @@ test "plays that use the whole pitch agree with the model, whatever their verdic
 test "plays with marks and presses agree with the model, whatever their verdicts" {
   var ratings = Map<Rating, Int>(), escorted = 0
   for seed in 0..150 {
-    play = chasing_sketch(seed).play()
+    play = seeded_play(seed, [:chases])
     timeline = resolve(play)
     expect_agreement(play, timeline)
     for attempt in timeline.attempts { ratings.increment(attempt.verdict.rating()) }
@@ -336,7 +336,7 @@ test "a count that leaves no choice of timing agrees with the model, though a le
 test "plays with counts agree with the model, whether or not their runs are late" {
   var ratings = Map<Rating, Int>(), on_time = 0, late = 0
   for seed in 0..150 {
-    play = counting_sketch(seed).play()
+    play = seeded_play(seed, [:chases, :counts])
     timeline = resolve(play)
     expect_agreement(play, timeline)
     for attempt in timeline.attempts { ratings.increment(attempt.verdict.rating()) }
@@ -372,7 +372,7 @@ test "a mark or press is said to take no time just when the next line ends it as
   set_time_limit(120s)
   var reported = 0, lasting = 0, last_of_all = 0
   for seed in 0..100 {
-    play = hasty_sketch(seed).play()
+    play = seeded_play(seed, [:chases, :counts, :few_waits])
     timeline = resolve(play)
     var warnings = List<(Text, Text)>()
     for id, action in play.actions {

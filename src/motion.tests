@@ -1,5 +1,5 @@
 import ./browser { shown_at }
-import ./fixtures { Sketch, chasing_sketch, spot }
+import ./fixtures { Sketch, seeded_play, spot }
 import ./geometry { between, distance }
 import ./timeline { resolve }
 
@@ -23,7 +23,7 @@ test "steps in a straight line become one frame, and a turn or a change of speed
 }
 
 test "a thinned track passes every waypoint on time" {
-  for track in resolve(chasing_sketch(each(0..20)).play()).tracks {
+  for track in resolve(seeded_play(each(0..20), [:chases])).tracks {
     kept = thinned(track.waypoints)
     expect kept.last() == track.end()
     for waypoint in track.waypoints[1..] {

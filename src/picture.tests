@@ -1,5 +1,5 @@
 import ./browser { attribute, numbers, shown_at }
-import ./fixtures { Sketch, chasing_sketch, counting_sketch, seeded_sketch, team }
+import ./fixtures { Extra, Sketch, seeded_play, team }
 import ./geometry { Point, between }
 import ./notation
 import ./play { ordinal }
@@ -207,8 +207,8 @@ fn only_line(svg: Str, with_text: Str) -> Text {
 }
 
 test "the finished picture has each named player and the ball in place at every event" {
-  seed = each(0..40)
-  play = each(seeded_sketch(seed), chasing_sketch(seed), counting_sketch(seed)).play()
+  extras: List<Extra> = each([], [:chases], [:chases, :counts])
+  play = seeded_play(each(0..40), extras)
   timeline = resolve(play)
   svg = draw(play, timeline)
   ball = only_line(svg, "class='ball' r='7'/><path")
@@ -235,7 +235,7 @@ test "the finished picture has each named player and the ball in place at every 
 }
 
 test "the finished picture marks each pass by its verdict, with a cross for each threat" {
-  play = seeded_sketch(each(0..40)).play()
+  play = seeded_play(each(0..40))
   timeline = resolve(play)
   svg = draw(play, timeline)
   for rating in Rating.all {

@@ -1,5 +1,5 @@
 import ./ball { Kick }
-import ./fixtures { Sketch, chasing_sketch, counting_sketch, needs_of, seeded_sketch, spot, team }
+import ./fixtures { Sketch, needs_of, seeded_play, spot, team }
 import ./geometry { Point, distance }
 import ./notation
 import ./play { Run }
@@ -195,7 +195,7 @@ test "a coach who takes the advice gets a safe pass" (sketch: Sketch) {
 test "the advice works in plays that use the whole pitch" {
   var taken = 0
   for seed in 0..150 {
-    play = seeded_sketch(seed).play()
+    play = seeded_play(seed)
     taken += expect_advice_works(play, resolve(play))
   }
 
@@ -205,7 +205,7 @@ test "the advice works in plays that use the whole pitch" {
 test "the advice works in plays with marks and presses" {
   var taken = 0
   for seed in 0..150 {
-    play = chasing_sketch(seed).play()
+    play = seeded_play(seed, [:chases])
     taken += expect_advice_works(play, resolve(play))
   }
 
@@ -215,7 +215,7 @@ test "the advice works in plays with marks and presses" {
 test "the advice works in plays with counts" {
   var taken = 0
   for seed in 0..150 {
-    play = counting_sketch(seed).play()
+    play = seeded_play(seed, [:chases, :counts])
     taken += expect_advice_works(play, resolve(play))
   }
 
@@ -223,7 +223,7 @@ test "the advice works in plays with counts" {
 }
 
 test "a run with a count goes through its stops in order, and never jumps or beats top speed" {
-  play = counting_sketch(each(0..40)).play()
+  play = seeded_play(each(0..40), [:chases, :counts])
   timeline = resolve(play)
   for id, action in play.actions {
     :run(Run { stops, pace: :count(_) }) = action.deed else continue
@@ -243,7 +243,7 @@ test "a run with a count goes through its stops in order, and never jumps or bea
 }
 
 test "a defender who marks or presses never jumps or beats that line's speed" {
-  play = chasing_sketch(each(0..40)).play()
+  play = seeded_play(each(0..40), [:chases])
   timeline = resolve(play)
   for id, action in play.actions {
     :chase(chase) = action.deed else continue

@@ -1,6 +1,6 @@
 // Whole plays with each kind of line break, run through the command.
 import server/scenarios { run_command }
-import ../fixtures { ana_and_ben, chasing_sketch, written }
+import ../fixtures { ana_and_ben, seeded_play, written }
 import ../main { expect_report, with_tool }
 
 test "a comment that ends in a lone CR doesn't hide a defender" with scenarios {
@@ -36,7 +36,7 @@ const line_breaks: List<Text> = [
 // A play's lines, with a title, comments and blank lines that could each swallow the next.
 fn commented_lines(seed: u8) -> List<Text> {
   var lines: List<Text> = ["title One – two"]
-  for at, line in written(chasing_sketch(seed).intended()).lines() {
+  for at, line in written(seeded_play(seed, [:chases])).lines() {
     lines.push(if at % 2 == 0 { "{line} # Å…" } else { line })
     if at % 3 == 0 { lines.push("# them") }
     if at % 5 == 0 { lines.push(" ") }
