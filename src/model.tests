@@ -2,7 +2,7 @@
 // start from the timeline, and uses none of the code for tracks, the ball or verdicts. A chase is
 // checked a step at a time, from the program's places, so that roundings don't add up. A count
 // leaves a millisecond's choice for each leg, so the program's choice is checked and then used.
-import ./fixtures { Sketch, seeded_play, team }
+import ./fixtures { Extra, Sketch, seeded_play, team }
 import ./geometry { Point }
 import ./notation
 import ./picture
@@ -297,30 +297,46 @@ test "a generated play agrees with the model" (sketch: Sketch) {
   expect_agreement(play, timeline)
 }
 
-// Generated numbers lean toward 0, which crowds the players into one corner.
-test "plays that use the whole pitch agree with the model, whatever their verdicts" {
-  var ratings = Map<Rating, Int>()
+// Checks 150 seeded plays, which have to give each verdict often, and returns them.
+fn expect_seeded_agreement(extras: [Extra]) -> List<(Play, Timeline)> {
+  var checked = List<(Play, Timeline)>(), ratings = Map<Rating, Int>()
   for seed in 0..150 {
-    play = seeded_play(seed)
+    play = seeded_play(seed, extras)
     timeline = resolve(play)
     expect_agreement(play, timeline)
     for attempt in timeline.attempts { ratings.increment(attempt.verdict.rating()) }
+    checked.push((play, timeline))
   }
 
   expect Rating.all.all(rating => (ratings.get(rating) else 0) >= 25)
+  checked
+}
+
+// Generated numbers lean toward 0, which crowds the players into one corner.
+test "plays that use the whole pitch agree with the model, whatever their verdicts" {
+  _ = expect_seeded_agreement([])
 }
 
 test "plays with marks and presses agree with the model, whatever their verdicts" {
-  var ratings = Map<Rating, Int>(), escorted = 0
-  for seed in 0..150 {
-    play = seeded_play(seed, [:chases])
-    timeline = resolve(play)
-    expect_agreement(play, timeline)
-    for attempt in timeline.attempts { ratings.increment(attempt.verdict.rating()) }
+  var escorted = 0
+  for (_, timeline) in expect_seeded_agreement([:chases]) {
     escorted += timeline.attempts.count(attempt => not attempt.escorts.is_empty())
   }
 
-  expect Rating.all.all(rating => (ratings.get(rating) else 0) >= 25) and escorted >= 50
+  expect escorted >= 50
+}
+
+test "plays with counts agree with the model, whether or not their runs are late" {
+  var on_time = 0, late = 0
+  for (play, timeline) in expect_seeded_agreement([:chases, :counts]) {
+    for id, action in play.actions {
+      :run(Run { pace: :count(count), .. }) = action.deed else continue
+      (some(start), some(end)) = timeline.span(id) else continue
+      if end - start == count { on_time += 1 } else { late += 1 }
+    }
+  }
+
+  expect min(on_time, late) >= 50
 }
 
 test "a count that leaves no choice of timing agrees with the model, though a leg strays" {
@@ -331,23 +347,6 @@ test "a count that leaves no choice of timing agrees with the model, though a le
     pass Ana to Ben
     """)
   expect_agreement(play, resolve(play))
-}
-
-test "plays with counts agree with the model, whether or not their runs are late" {
-  var ratings = Map<Rating, Int>(), on_time = 0, late = 0
-  for seed in 0..150 {
-    play = seeded_play(seed, [:chases, :counts])
-    timeline = resolve(play)
-    expect_agreement(play, timeline)
-    for attempt in timeline.attempts { ratings.increment(attempt.verdict.rating()) }
-    for id, action in play.actions {
-      :run(Run { pace: :count(count), .. }) = action.deed else continue
-      (some(start), some(end)) = timeline.span(id) else continue
-      if end - start == count { on_time += 1 } else { late += 1 }
-    }
-  }
-
-  expect Rating.all.all(rating => (ratings.get(rating) else 0) >= 25) and min(on_time, late) >= 50
 }
 
 // The report and the picture give just these headlines with this label, each with its sentence.

@@ -1,5 +1,5 @@
 import ./ball { Kick }
-import ./fixtures { Sketch, needs_of, seeded_play, spot, team }
+import ./fixtures { Extra, Sketch, needs_of, seeded_play, spot, team }
 import ./geometry { Point, distance }
 import ./notation
 import ./play { Run }
@@ -192,30 +192,11 @@ test "a coach who takes the advice gets a safe pass" (sketch: Sketch) {
   _ = expect_advice_works(play, timeline)
 }
 
-test "the advice works in plays that use the whole pitch" {
+test "the advice works in plays that use the whole pitch, with marks, presses and counts" {
+  extras: List<Extra> = each([], [:chases], [:chases, :counts])
   var taken = 0
   for seed in 0..150 {
-    play = seeded_play(seed)
-    taken += expect_advice_works(play, resolve(play))
-  }
-
-  expect taken >= 50
-}
-
-test "the advice works in plays with marks and presses" {
-  var taken = 0
-  for seed in 0..150 {
-    play = seeded_play(seed, [:chases])
-    taken += expect_advice_works(play, resolve(play))
-  }
-
-  expect taken >= 50
-}
-
-test "the advice works in plays with counts" {
-  var taken = 0
-  for seed in 0..150 {
-    play = seeded_play(seed, [:chases, :counts])
+    play = seeded_play(seed, extras)
     taken += expect_advice_works(play, resolve(play))
   }
 
