@@ -2,6 +2,7 @@
 // start from the timeline, and uses none of the code for tracks, the ball or verdicts. A chase is
 // checked a step at a time, from the program's places, so that roundings don't add up. A count
 // leaves a millisecond's choice for each leg, so the program's choice is checked and then used.
+import ./ball { Flight }
 import ./fixtures { Extra, Sketch, seeded_play, team }
 import ./geometry { Point }
 import ./notation
@@ -9,7 +10,7 @@ import ./picture
 import ./play { ActionId, Chase, Play, PlayerId, Run }
 import ./report
 import ./timeline { Attempt, Timeline, resolve }
-import ./verdict { Rating, Threat }
+import ./verdict { Rating, Threat, Verdict }
 import ./words { thousandths }
 
 // Lengths are in micrometers and times in milliseconds. The program rounds to whole ones.
@@ -193,70 +194,107 @@ fn expect_pass(play: Play, timeline: Timeline, runners: [Runner], attempt: Attem
 
   receiver = runners[pass.receiver]
   flight = attempt.verdict.flight() else {
-    stop = (ball.speed / ball.slowing).floor().to_int() else panic("it's finite")
     expect received is none and attempt.escorts.is_empty()
-    expect every elapsed in 1..=stop { ball.spare(receiver, elapsed) < rounding }
-    misses = List.filled_by(stop + 1, elapsed => -ball.spare(receiver, elapsed))
-    expect_misses(report.details(play, attempt), misses)
+    expect_unreachable(ball, receiver, report.details(play, attempt))
     return
   }
 
-  expect flight.kick.time == kicked and received == kicked + flight.duration
-  expect F64(flight.duration) <= ball.speed / ball.slowing + 1e-6
-  expect ball.spare(receiver, flight.duration) > -rounding
-  expect every sooner in 1..flight.duration { ball.spare(receiver, sooner) < rounding }
-  target = receiver.at(F64(kicked + flight.duration))
+  arrival = kicked + flight.duration
+  expect flight.kick.time == kicked and received == arrival
+  trip = Trip { ball, target: receiver.at(F64(arrival)), duration: flight.duration }
+  expect_aim(flight, trip, receiver)
+  expect_escorts(play, timeline, runners, attempt, arrival)
+  expect_threats(play, runners, attempt.verdict, trip)
+}
+
+// A ball that meets its receiver at `target`, after `duration`.
+data Trip { ball: Ball, target: Place, duration: Int }
+
+// The ball goes from the passer to the first place where it can meet the receiver.
+fn expect_aim(flight: Flight, trip: Trip, receiver: Runner) {
+  Trip { ball, target, duration } = trip
+  expect F64(duration) <= ball.speed / ball.slowing + 1e-6
+  expect ball.spare(receiver, duration) > -rounding
+  expect every sooner in 1..duration { ball.spare(receiver, sooner) < rounding }
   expect place(flight.kick.from).gap(ball.from) < rounding
   expect place(flight.to).gap(target) < rounding
+}
 
+fn expect_escorts(
+  play: Play,
+  timeline: Timeline,
+  runners: [Runner],
+  attempt: Attempt,
+  arrival: Int,
+) {
+  receiver = attempt.pass.receiver
   expect attempt.escorts.map(escort => escort.defender)
-    == escorts(play, timeline, pass.receiver, flight.arrival())
+    == escorts(play, timeline, receiver, arrival)
   for escort in attempt.escorts {
-    away = runners[escort.defender].at(F64(flight.arrival())).gap(target)
+    away = runners[escort.defender].at(F64(arrival)).gap(runners[receiver].at(F64(arrival)))
     expect (F64(escort.distance) - away).abs() < rounding
   }
+}
 
-  threats: List<Threat> = if attempt.verdict is :risky(_, named) { named } else { [] }
+// A risky pass names just those who can cut it out, and a safe one whoever comes nearest.
+fn expect_threats(play: Play, runners: [Runner], verdict: Verdict, trip: Trip) {
+  threats: List<Threat> = if verdict is :risky(_, named) { named } else { [] }
   expect threats.map(threat => threat.chance.elapsed).is_sorted()
   var misses = List<F64>()
   for id, player in play.players {
     named = threats.filter(threat => threat.defender == id)
     expect named.size <= if player.side == :defense { 1 } else { 0 }
     if player.side == :attack { continue }
-
-    // The program looks once a millisecond, and this looks in between as well.
-    var least = F64.infinity()
-    for third in 0..=3 * flight.duration {
-      elapsed = F64(third) / 3.0
-      miss = shortfall(play, id, runners[id], ball, target, elapsed, drift: 0.0)
-      if third % 3 == 0 { least = min(least, miss) }
-      if miss < -rounding {
-        expect named.any(threat => F64(threat.chance.elapsed) < elapsed + 1.0)
-        break
-      }
-    }
-
-    misses.push(least)
-    for threat in named {
-      elapsed = F64(threat.chance.elapsed)
-      drift = (ball.speed + F64(player.speed)) / 2.0
-      expect shortfall(play, id, runners[id], ball, target, elapsed, drift) < rounding
-      reacted = ball.time + min(elapsed, F64(play.settings.defending.reaction))
-      expect place(threat.chance.from).gap(runners[id].at(reacted)) < rounding
-      expect place(threat.chance.at).gap(ball.at(target, elapsed)) < rounding
-    }
+    misses.push(expect_no_chance_missed(play, id, runners[id], trip, named))
+    for threat in named { expect_real_chance(play, runners[id], trip, threat) }
   }
 
-  if attempt.verdict is :safe(_, nearest) {
+  if verdict is :safe(_, nearest) {
     threat = nearest else panic("these plays have defenders")
     expect (F64(threat.chance.miss) - (misses.min() else 0.0)).abs() < rounding
     expect (F64(threat.chance.miss) - misses[threat.defender - 3]).abs() < rounding
   }
 }
 
-// `misses` has how far short an unreachable pass is at each millisecond of its roll. The coach is
-// told the last of them, and then the least unless that reads the same.
-fn expect_misses(sentences: [Text], misses: [F64]) {
+// If the defender can take the ball, they're named by then. Returns the least that they miss by.
+fn expect_no_chance_missed(
+  play: Play,
+  id: PlayerId,
+  defender: Runner,
+  trip: Trip,
+  named: [Threat],
+) -> F64 {
+  // The program looks once a millisecond, and this looks in between as well.
+  var least = F64.infinity()
+  for third in 0..=3 * trip.duration {
+    elapsed = F64(third) / 3.0
+    miss = shortfall(play, id, defender, trip, elapsed, drift: 0.0)
+    if third % 3 == 0 { least = min(least, miss) }
+    if miss < -rounding {
+      expect named.any(threat => F64(threat.chance.elapsed) < elapsed + 1.0)
+      break
+    }
+  }
+
+  least
+}
+
+// The defender can take the ball when and where the threat says.
+fn expect_real_chance(play: Play, defender: Runner, trip: Trip, threat: Threat) {
+  elapsed = F64(threat.chance.elapsed)
+  drift = (trip.ball.speed + F64(play.players[threat.defender].speed)) / 2.0
+  expect shortfall(play, threat.defender, defender, trip, elapsed, drift) < rounding
+  reacted = trip.ball.time + min(elapsed, F64(play.settings.defending.reaction))
+  expect place(threat.chance.from).gap(defender.at(reacted)) < rounding
+  expect place(threat.chance.at).gap(trip.ball.at(trip.target, elapsed)) < rounding
+}
+
+// The ball never gets to the receiver. The coach is told how far short it stops, and then the least
+// that it's short on the way, unless that reads the same.
+fn expect_unreachable(ball: Ball, receiver: Runner, sentences: [Text]) {
+  stop = (ball.speed / ball.slowing).floor().to_int() else panic("it's finite")
+  expect every elapsed in 1..=stop { ball.spare(receiver, elapsed) < rounding }
+  misses = List.filled_by(stop + 1, elapsed => -ball.spare(receiver, elapsed))
   at_rest = figure(sentences[0])
   is_added = sentences[1].starts_with("At its nearest, it's ")
   nearest = if is_added { figure(sentences[1]) } else { at_rest }
@@ -276,16 +314,16 @@ fn is_rounded_up(shown: F64, length: F64) -> Bool {
   shown > 0.0 and length - rounding <= shown < length + 1e5 + rounding
 }
 
-// How far from taking the ball a defender is. `drift` stretches their reach as NOTES.md allows.
+// How far from taking the ball a defender is. `drift` stretches their reach as README.md allows.
 fn shortfall(
   play: Play,
   id: PlayerId,
   defender: Runner,
-  ball: Ball,
-  target: Place,
+  trip: Trip,
   elapsed: F64,
   drift: F64,
 ) -> F64 {
+  (ball, target) = (trip.ball, trip.target)
   sprint = max(elapsed - F64(play.settings.defending.reaction), 0.0)
   cover = F64(play.settings.defending.reach) + F64(play.players[id].speed) * sprint
   defender.at(ball.time + elapsed - sprint).gap(ball.at(target, elapsed)) - cover.hypot(drift)
