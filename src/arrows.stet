@@ -1,6 +1,5 @@
 // Draws the play as a chalkboard would, with its risky and unreachable passes highlighted.
 import markup
-import ./ball { Kick }
 import ./geometry { Point, between, distance, meter }
 import ./motion { Stage, px, thinned }
 import ./play { Play, Target }
@@ -42,7 +41,7 @@ pub table style_of(target: Target) -> Str {
 fn ends_of(verdict: Verdict) -> [Point; 2] {
   match verdict {
     :safe(flight, _) | :risky(flight, _) => [flight.kick.from, flight.to]
-    :unreachable(kick, receiver_at, _) => [kick.from, resting_place(kick, receiver_at)]
+    :unreachable(short) => [short.kick.from, short.resting_place()]
   }
 }
 
@@ -55,7 +54,7 @@ fn pass(stage: Stage, verdict: Verdict) -> Html {
       warnings.push(line(stage, "gap", [threat.chance.from, threat.chance.at]))
       warnings.push(placed(stage, threat.chance.at, cross))
     }
-    :unreachable(_, receiver_at, _) => warnings.push(line(stage, "gap", [ends[1], receiver_at]))
+    :unreachable(short) => warnings.push(line(stage, "gap", [ends[1], short.receiver_at]))
   }
 
   rating = verdict.rating()
@@ -104,11 +103,6 @@ fn badge_places(stage: Stage, ends: [Point; 2], width: F64) -> List<Area> {
   }
 
   places
-}
-
-// Where an unreachable pass would stop, if it were aimed at `target`.
-pub fn resting_place(kick: Kick, target: Point) -> Point {
-  between(kick.from, target, kick.range(), distance(kick.from, target))
 }
 
 const cross: Html = "<path class='cross' d='M-6,-6L6,6M-6,6L6,-6'/>"

@@ -18,6 +18,9 @@ pub fn Kick.rolling_time(self) -> Time {
   @speed * second / @slowing
 }
 
+// When the ball stops, if nobody takes it.
+pub fn Kick.stop_time(self) -> Time { @time + @rolling_time() }
+
 // How far the ball has rolled: v t - a t² / 2.
 pub fn Kick.rolled(self, elapsed: Time) -> Int {
   require elapsed <= @rolling_time()
@@ -96,7 +99,7 @@ pub fn Kick.aim_at(self, receiver: Track) -> Flight? {
   claim if result is some(flight) { flight.kick == self and is_aimed(flight, receiver) }
   claim (result is none) == falls_short(self, receiver)
 
-  @aim_between(receiver, @time, @time + @rolling_time())
+  @aim_between(receiver, @time, @stop_time())
 }
 
 // Carries on a search that has found nothing up to `after`, as far as `until`. A runner may cross
@@ -128,12 +131,12 @@ spec fn miss_at(kick: Kick, receiver: Track, elapsed: Time) -> Int {
 }
 
 // The ball is just `miss` short at some millisecond from the kick until it stops, and never less.
-pub spec fn is_nearest_miss(miss: Int, kick: Kick, receiver: Track) -> Bool {
+spec fn is_nearest_miss(miss: Int, kick: Kick, receiver: Track) -> Bool {
   (any elapsed in 0..kick.rolling_time() + 1 { miss_at(kick, receiver, elapsed) == miss })
     and every elapsed in 0..kick.rolling_time() + 1 { miss_at(kick, receiver, elapsed) >= miss }
 }
 
-pub fn Kick.nearest_miss(self, receiver: Track) -> Int {
+fn Kick.nearest_miss(self, receiver: Track) -> Int {
   claim is_nearest_miss(result, self, receiver)
 
   var least: Int = distance(@from, receiver.position(@time))
@@ -142,6 +145,36 @@ pub fn Kick.nearest_miss(self, receiver: Track) -> Int {
   }
 
   least
+}
+
+// A ball that would stop before it could meet its receiver.
+pub data ShortPass {
+  kick: Kick,
+  receiver_at: Point,  // Where the receiver is when it stops.
+  final_miss: Int,     // How far short of them it is then.
+  nearest_miss: Int,   // The least that it's short of them, from the kick until then.
+}
+
+// The pass has the right figures for this receiver.
+pub spec fn is_measured(short: ShortPass, receiver: Track) -> Bool {
+  kick = short.kick
+  short.receiver_at == place_at(receiver, kick.time + kick.rolling_time())
+    and short.final_miss == miss_at(kick, receiver, kick.rolling_time())
+    and is_nearest_miss(short.nearest_miss, kick, receiver)
+}
+
+// Measures a kick that `aim_at` found no flight for.
+pub fn ShortPass.new(kick: Kick, receiver: Track) -> ShortPass {
+  claim result.kick == kick and is_measured(result, receiver)
+
+  receiver_at = receiver.position(kick.stop_time())
+  final_miss = distance(kick.from, receiver_at) - kick.range()
+  ShortPass { kick, receiver_at, final_miss, nearest_miss: kick.nearest_miss(receiver) }
+}
+
+// Where the ball stops, if it's aimed at where the receiver will be by then.
+pub fn ShortPass.resting_place(self) -> Point {
+  between(@kick.from, @receiver_at, @kick.range(), distance(@kick.from, @receiver_at))
 }
 
 // Where the receiver goes after the ball arrives doesn't matter.

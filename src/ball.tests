@@ -49,6 +49,14 @@ test "a ball that has stopped doesn't wait for a late runner" {
   expect kick.aim_at(running(spot(60, 0), spot(10, 0), 5000)) is none
 }
 
+test "a short pass says where it stops, and how far short it is then and at its nearest" {
+  // The runner is 10 + 5 t meters away, so the ball gains on them for 2.5 seconds.
+  short = ShortPass(kick, running(spot(10, 0), spot(90, 0), 5000))
+  expect kick.stop_time() == 6000 and short.resting_place() == spot(25, 0)
+  expect short
+    == ShortPass { kick, receiver_at: spot(35, 0), final_miss: 10 * meter, nearest_miss: 3_750_000 }
+}
+
 test "a pass between players on one spot still takes time" {
   expect kick.aim_at(standing(spot(0, 0)))?.duration == 1
 }

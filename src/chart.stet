@@ -49,11 +49,7 @@ pub fn draw(stage: Stage, play: Play, timeline: Timeline, width: F64) -> Html {
 
   marks.push(bar(axis, timeline.ball.holder() + 1, (since, stage.end), "holding", 6.0))
   for attempt in timeline.attempts {
-    (start, end) = match attempt.verdict {
-      :safe(flight, _) | :risky(flight, _) => (flight.kick.time, flight.arrival())
-      :unreachable(kick, _, _) => (kick.time, kick.time + kick.rolling_time())
-    }
-
+    (start, end) = attempt.verdict.span()
     marks.push(bar(axis, 0, (start, end), "solid {attempt.verdict.rating().name}", 16.0))
     middle = px(axis.x((start + end) / 2))
     marks.push(

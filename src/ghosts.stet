@@ -1,8 +1,8 @@
 // Animates what could go wrong: a defender's sprint for the ball, and a pass that dies on the way.
 import markup
-import ./arrows { placed, resting_place }
-import ./ball { Flight, Kick }
-import ./geometry { Point, Time, between, distance }
+import ./arrows { placed }
+import ./ball { Flight, ShortPass }
+import ./geometry { Time, between, distance }
 import ./motion { Frame, Stage, pace_of, player_frames }
 import ./pitch { piece }
 import ./play { Play }
@@ -18,7 +18,7 @@ pub fn draw(stage: Stage, play: Play, timeline: Timeline) -> Html {
       :risky(flight, threats) => for threat in threats {
         ghosts.push(sprint(stage, play, flight.kick.time, threat))
       }
-      :unreachable(kick, receiver_at, _) => ghosts.push(dying_ball(stage, kick, receiver_at))
+      :unreachable(short) => ghosts.push(dying_ball(stage, short))
     }
   }
 
@@ -46,8 +46,9 @@ fn sprint(stage: Stage, play: Play, kicked: Time, threat: Threat) -> Html {
   "<g class='risky' opacity='0'>{stage.showing(start, end)}{cover}{runner}</g>\n"
 }
 
-fn dying_ball(stage: Stage, kick: Kick, target: Point) -> Html {
-  flight = Flight { kick, to: resting_place(kick, target), duration: kick.rolling_time() }
+fn dying_ball(stage: Stage, short: ShortPass) -> Html {
+  kick = short.kick
+  flight = Flight { kick, to: short.resting_place(), duration: kick.rolling_time() }
   frames = [
     Frame { time: kick.time, point: kick.from },
     Frame { time: flight.arrival(), point: flight.to, pace: pace_of(flight) },

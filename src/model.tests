@@ -94,7 +94,7 @@ fn spell(play: Play, timeline: Timeline, id: ActionId) -> (Int, Int)? {
   for attempt in timeline.attempts {
     kicked = timeline.span(attempt.action).0 else panic("an attempt has a start")
     expect kicked + play.settings.defending.reaction <= end
-    if attempt.verdict is :unreachable(kick, _, _) { expect kicked + kick.rolling_time() <= end }
+    if attempt.verdict is :unreachable(short) { expect kicked + short.kick.rolling_time() <= end }
   }
 
   (start, end)

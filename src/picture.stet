@@ -59,10 +59,7 @@ fn end_of(play: Play, timeline: Timeline) -> Time {
     if play.actions[event.action].deed is not :chase(_) { end = max(end, time) }
   }
 
-  if timeline.attempts.last()?.verdict is some(:unreachable(kick, _, _)) {
-    end = max(end, kick.time + kick.rolling_time())
-  }
-
+  for attempt in timeline.attempts { end = max(end, attempt.verdict.span().1) }
   end
 }
 

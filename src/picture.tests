@@ -247,7 +247,7 @@ test "the finished picture marks each pass by its verdict, with a cross for each
     (rating, label, crosses) = match attempt.verdict {
       :safe(_, _) => ("safe", "", 0)
       :risky(_, threats) => ("risky", " !", threats.size)
-      :unreachable(_, _, _) => ("unreachable", " ?", 0)
+      :unreachable(_) => ("unreachable", " ?", 0)
     }
 
     // The passes with one rating are in the play's order, and their numbers follow them.

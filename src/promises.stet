@@ -165,7 +165,7 @@ spec fn is_played_as(attempt: Attempt, transfer: Transfer, play: Play) -> Bool {
 spec fn ball_makes_the_passes(timeline: Timeline, play: Play) -> Bool {
   opaque
   (attempts, transfers) = (timeline.attempts, timeline.ball.transfers)
-  is_cut_short = attempts.last()?.verdict is some(:unreachable(_, _, _))
+  is_cut_short = attempts.last()?.verdict is some(:unreachable(_))
   play.actions.first_where(action => action.deed is :pass(_))?.player == timeline.ball.first
     and attempts.size == transfers.size + Int(is_cut_short)
     and (every at, transfer in transfers { is_played_as(attempts[at], transfer, play) })

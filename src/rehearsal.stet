@@ -75,7 +75,7 @@ fn Rehearsal.move_on(edit self, play: Play) -> Bool {
   }
 
   (kick, receiver) = (kicked.kick, kicked.pass.receiver)
-  until = @schedule.next_time() else max(@now, kick.time + kick.rolling_time())
+  until = @schedule.next_time() else max(@now, kick.stop_time())
   flight = kick.aim_between(@tracks[receiver], @now, until) else {
     @advance(play, until)
     return false

@@ -1,5 +1,5 @@
 // Says in words what happens to each pass, and which lines don't go as they're written.
-import ./geometry { Point, Time, distance, meter, second }
+import ./geometry { Point, Time, meter, second }
 import ./play { Play, Run }
 import ./timeline { Attempt, Timeline }
 import ./verdict { Rating }
@@ -56,13 +56,12 @@ pub fn details(play: Play, attempt: Attempt) -> List<Text> {
       time = seconds(flight.kick.time + threat.chance.elapsed)
       sentences.push("{name} can cut it out at {time} at {place(threat.chance.at)}.")
     }
-    :unreachable(kick, receiver_at, nearest_miss) => {
+    :unreachable(short) => {
       passer = play.players[play.actions[attempt.action].player].name
-      short = shortfall(distance(kick.from, receiver_at) - kick.range())
-      stop = "the ball would stop after {meters(kick.range())} m"
-      sentences.push("Kicked at {seconds(kick.time)}, {stop}, {short} of {receiver}.")
-      at_nearest = shortfall(nearest_miss)
-      if at_nearest != short { sentences.push("At its nearest, it's {at_nearest}.") }
+      (at_rest, at_nearest) = (shortfall(short.final_miss), shortfall(short.nearest_miss))
+      stop = "the ball would stop after {meters(short.kick.range())} m"
+      sentences.push("Kicked at {seconds(short.kick.time)}, {stop}, {at_rest} of {receiver}.")
+      if at_nearest != at_rest { sentences.push("At its nearest, it's {at_nearest}.") }
       sentences.push("{passer} keeps the ball.")
     }
   }

@@ -46,7 +46,7 @@ test "after an unreachable pass the passer keeps the ball, and what waits for it
     pass Ben to Cal
     run Dev to 40,22 wait 30
     """)
-  expect timeline.attempts.size == 1 and timeline.attempts[0].verdict is :unreachable(_, _, _)
+  expect timeline.attempts.size == 1 and timeline.attempts[0].verdict is :unreachable(_)
   expect timeline.ball.holder() == 0
   expect timeline.span(0) == (0, 6000) and timeline.span(1) == (0, none)
   expect timeline.span(2) == (none, none) and timeline.span(3) == (none, none)

@@ -1,8 +1,8 @@
 // Judges one pass: whether it can get there, and who could cut it out.
 part proofs/verdict
 
-import ./ball { Flight, Kick, KickSpeed, falls_short, is_aimed, is_nearest_miss }
-import ./geometry { Point }
+import ./ball { Flight, Kick, KickSpeed, ShortPass, falls_short, is_aimed, is_measured }
+import ./geometry { Time }
 import ./play { Play, PlayerId }
 import ./threat {
   Chance, best_chance, is_first_touch, keeps_off_by, margin, never_touches, plainly_intercepts,
@@ -16,17 +16,23 @@ pub type Verdict =
   | safe(flight: Flight, nearest: Threat?)
   // `threats` has each defender who could get there first, soonest first.
   | risky(flight: Flight, threats: List<Threat>)
-  // `receiver_at` is where the receiver is when the ball would stop, and `nearest_miss` is the
-  // least that it's short of them on the way.
-  | unreachable(kick: Kick, receiver_at: Point, nearest_miss: Int)
+  | unreachable(ShortPass)
 
 pub fn Verdict.flight(self) -> Flight? {
-  claim (result is none) == (self is :unreachable(_, _, _))
+  claim (result is none) == (self is :unreachable(_))
   claim if self is :safe(flight, _) | :risky(flight, _) { result == flight }
 
   match self {
     :safe(flight, _) | :risky(flight, _) => flight
-    :unreachable(_, _, _) => none
+    :unreachable(_) => none
+  }
+}
+
+// When the ball is kicked, and when it's received or else would stop.
+pub fn Verdict.span(self) -> (Time, Time) {
+  match self {
+    :safe(flight, _) | :risky(flight, _) => (flight.kick.time, flight.arrival())
+    :unreachable(short) => (short.kick.time, short.kick.stop_time())
   }
 }
 
@@ -34,19 +40,19 @@ pub type Rating = safe | risky | unreachable
 
 pub fn Verdict.rating(self) -> Rating {
   claim (result == :safe) == (self is :safe(_, _))
-  claim (result == :unreachable) == (self is :unreachable(_, _, _))
+  claim (result == :unreachable) == (self is :unreachable(_))
 
   match self {
     :safe(_, _) => :safe
     :risky(_, _) => :risky
-    :unreachable(_, _, _) => :unreachable
+    :unreachable(_) => :unreachable
   }
 }
 
 pub spec fn Verdict.kick(self) -> Kick {
   match self {
     :safe(flight, _) | :risky(flight, _) => flight.kick
-    :unreachable(kick, _, _) => kick
+    :unreachable(short) => short.kick
   }
 }
 
@@ -114,9 +120,8 @@ pub spec fn is_fair(verdict: Verdict, play: Play, tracks: [Track], receiver: Pla
     :risky(flight, threats) => is_aimed(flight, tracks[receiver])
       and threats.size > 0
       and are_the_threats(threats, play, tracks, flight)
-    :unreachable(kick, receiver_at, nearest_miss) => falls_short(kick, tracks[receiver])
-      and is_nearest_miss(nearest_miss, kick, tracks[receiver])
-      and receiver_at == place_at(tracks[receiver], kick.time + kick.rolling_time())
+    :unreachable(short) =>
+      falls_short(short.kick, tracks[receiver]) and is_measured(short, tracks[receiver])
   }
 }
 
@@ -126,11 +131,7 @@ pub fn judge(play: Play, tracks: [Track], kick: Kick, receiver: PlayerId) -> Ver
   claim result.flight() == kick.aim_at(tracks[receiver])
   claim result.kick() == kick and is_fair(result, play, tracks, receiver)
 
-  flight = kick.aim_at(tracks[receiver]) else {
-    receiver_at = tracks[receiver].position(kick.time + kick.rolling_time())
-    return :unreachable(kick, receiver_at, kick.nearest_miss(tracks[receiver]))
-  }
-
+  flight = kick.aim_at(tracks[receiver]) else return :unreachable(ShortPass(kick, tracks[receiver]))
   var threats = List<Threat>(), misses = List<Threat>()
   for defender, player in play.players {
     invariant every id in 0..defender {

@@ -33,5 +33,6 @@ test "a risky pass lists those who can get to it, soonest first" {
 }
 
 test "a pass that's too long is unreachable" {
-  expect verdict_for("player Ben at 26,10 speed 5") is :unreachable(_, at, _) and at == spot(26, 10)
+  expect verdict_for("player Ben at 26,10 speed 5") is :unreachable(short)
+    and short.receiver_at == spot(26, 10)
 }
