@@ -10,14 +10,9 @@ import ./verdict { Rating, Verdict }
 pub fn draw(stage: Stage, play: Play, timeline: Timeline) -> Html {
   var marks = List<Html>()
   for id, action in play.actions {
-    (some(start), some(end)) = timeline.span(id) else continue
-    style = match action.deed {
-      :run(_) => "run"
-      :chase(chase) if start < min(end, stage.end) => style_of(chase.target)
-      :chase(_) | :pass(_) => continue
-    }
-
-    waypoints = thinned(timeline.tracks[action.player].route(start, min(end, stage.end)))
+    (start, end) = stage.shown_span(play, timeline, id) else continue
+    style = if action.deed is :chase(chase) { style_of(chase.target) } else { "run" }
+    waypoints = thinned(timeline.tracks[action.player].route(start, end))
     route = waypoints.map(waypoint => waypoint.point)
     origin = placed(stage, route[0], "<circle class='origin' r='5'/>")
     side = play.players[action.player].side

@@ -28,16 +28,12 @@ pub fn draw(stage: Stage, play: Play, timeline: Timeline, width: F64) -> Html {
   for id, player in play.players { marks.push(row_name(id + 1, player.name)) }
 
   for id, action in play.actions {
-    (some(start), some(end)) = timeline.span(id) else continue
+    span = stage.shown_span(play, timeline, id) else continue
     row = action.player + 1
-    match action.deed {
-      :run(_) => {
-        side = play.players[action.player].side
-        marks.push(bar(axis, row, (start, end), "running {side.name}", 14.0))
-      }
-      :chase(chase) if start < min(end, stage.end) =>
-        marks.push(chase_bar(axis, row, (start, min(end, stage.end)), play, chase.target))
-      :chase(_) | :pass(_) => {}
+    if action.deed is :chase(chase) {
+      marks.push(chase_bar(axis, row, span, play, chase.target))
+    } else {
+      marks.push(bar(axis, row, span, "running {play.players[action.player].side.name}", 14.0))
     }
   }
 

@@ -2,6 +2,7 @@
 import markup
 import ./ball { Flight }
 import ./geometry { Point, Time, meter }
+import ./play { ActionId, Play }
 import ./timeline { Timeline }
 import ./track { Track, Waypoint }
 
@@ -79,6 +80,17 @@ pub fn pace_of(flight: Flight) -> F64 {
 
 // The scale of the picture, and the time when the play ends.
 pub data Stage { pixels_per_meter: F64, end: Time }
+
+// The part of a run, mark or press that the picture shows. A run is shown whole. A mark or press is
+// cut off where the play ends, and is left out if none of it remains.
+pub fn Stage.shown_span(self, play: Play, timeline: Timeline, id: ActionId) -> (Time, Time)? {
+  (some(start), some(end)) = timeline.span(id) else return none
+  match play.actions[id].deed {
+    :run(_) => (start, end)
+    :chase(_) if start < min(end, @end) => (start, min(end, @end))
+    :chase(_) | :pass(_) => none
+  }
+}
 
 // Writes a number of pixels.
 pub fn px(pixels: F64) -> Text { pixels.to_fixed(2).without_trailing_zeros() }
