@@ -22,12 +22,12 @@ const tallest_pitch = 560.0
 pub fn draw(play: Play, timeline: Timeline) -> Text {
   settings = play.settings
   scale = min(text_width / F64(settings.length), tallest_pitch / F64(settings.width))
-  stage = Stage { pixels_per_meter: scale * F64(meter), end: end_of(play, timeline) }
+  stage = Stage { pixels_per_meter: scale * F64(meter), end: animation_end(play, timeline) }
   pitch_left = (page_width - stage.pixels(settings.length)) / 2.0
   legend_top = pitch_top + stage.pixels(settings.width) + margin
   chart_top = legend_top + 50.0
   notes_top = chart_top + chart.height(play) + 18.0
-  notes = captions.for_passes(play, timeline, text_width)
+  notes = captions.from_report(play, timeline, text_width)
   height = px(notes_top + notes.height + 20.0)
   page: Html = """
     <svg xmlns='http://www.w3.org/2000/svg' width='{page_width}' height='{height}' viewBox='0 0 {page_width} {height}'>
@@ -53,7 +53,7 @@ pub fn draw(play: Play, timeline: Timeline) -> Text {
 
 // The animation lasts until every run and pass is over, even the ghost of an unreachable pass. It
 // doesn't wait for a mark or a press.
-fn end_of(play: Play, timeline: Timeline) -> Time {
+fn animation_end(play: Play, timeline: Timeline) -> Time {
   var end = 0
   for event, time in timeline.times {
     if play.actions[event.action].deed is not :chase(_) { end = max(end, time) }

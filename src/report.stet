@@ -1,12 +1,12 @@
 // Says in words what happens to each pass, and which lines don't go as they're written.
 import ./geometry { Point, Time, meter, second }
 import ./play { Play, Run }
-import ./timeline { Attempt, Timeline }
+import ./timeline { Attempt, InstantChase, Timeline }
 import ./verdict { Rating }
 import ./words { thousandths }
 
 // How long after its count a run can end and not be late. Rounding each leg up uses some of this.
-const leeway = second / 100
+const grace_period = second / 100
 
 pub fn seconds(time: Time) -> Text { "{(F64(time) / F64(second)).to_fixed(2)} s" }
 
@@ -73,34 +73,39 @@ pub fn details(play: Play, attempt: Attempt) -> List<Text> {
   sentences
 }
 
-// Returns a headline and a sentence for each run whose count is too short for its player. The times
-// are exact, so that the coach can take the one that's given as the count.
-fn late_runs(play: Play, timeline: Timeline) -> List<(Text, Text)> {
-  var late = List<(Text, Text)>()
+// Something about a line that doesn't go as it's written.
+pub data Warning { headline: Text, sentence: Text }
+
+// Returns the late runs, and then the marks and presses that take no time.
+pub fn warnings(play: Play, timeline: Timeline) -> List<Warning> {
+  late_runs(play, timeline)
+    + timeline.instant_chases(play).map(instant => takes_no_time(play, instant))
+}
+
+// Warns of each run whose count is too short for its player. The times are exact, so that the coach
+// can take the one that's given as the count.
+fn late_runs(play: Play, timeline: Timeline) -> List<Warning> {
+  var late = List<Warning>()
   for id, action in play.actions {
     :run(Run { pace: :count(count), .. }) = action.deed else continue
     (some(start), some(end)) = timeline.span(id) else continue
-    if end - start <= count + leeway { continue }
+    if end - start <= count + grace_period { continue }
     player = play.players[action.player]
     limit = "{player.name} can't run faster than {thousandths(player.speed)} m/s"
     times = "{thousandths(end - start)} s and not {thousandths(count)} s"
-    late.push(("{play.name_of(id)}: LATE", "{limit}, so it takes {times}."))
+    sentence = "{limit}, so it takes {times}."
+    late.push(Warning { headline: "{play.name_of(id)}: LATE", sentence })
   }
 
   late
 }
 
-// Returns a headline and a sentence for each late run, and then for each mark or press that takes
-// no time.
-pub fn warnings(play: Play, timeline: Timeline) -> List<(Text, Text)> {
-  var found = late_runs(play, timeline)
-  for (id, next) in timeline.instant_chases(play) {
-    cause = "Line {play.actions[next].line} ends it as it starts."
-    advice = "Give that line a later cue or a wait."
-    found.push(("{play.name_of(id)}: TAKES NO TIME", "{cause} {advice}"))
+fn takes_no_time(play: Play, instant: InstantChase) -> Warning {
+  cause = "Line {play.actions[instant.ended_by].line} ends it as it starts."
+  Warning {
+    headline: "{play.name_of(instant.chase)}: TAKES NO TIME",
+    sentence: "{cause} Give that line a later cue or a wait.",
   }
-
-  found
 }
 
 // Names the actions that an unreachable pass prevents.
@@ -120,7 +125,7 @@ pub fn summary(play: Play, timeline: Timeline) -> Text {
     for sentence in details(play, attempt) { lines.push("  {sentence}") }
   }
 
-  for (heading, sentence) in warnings(play, timeline) { lines.push("{heading}\n  {sentence}") }
+  for warning in warnings(play, timeline) { lines.push("{warning.headline}\n  {warning.sentence}") }
   for name in not_played(play, timeline) { lines.push("{name}: not played") }
   lines.join("\n")
 }

@@ -86,31 +86,36 @@ pub fn Timeline.span(self, action: ActionId) -> (Time?, Time?) {
   (@times.get(start_of(action)), @times.get(end_of(action)) else @chase_ends.get(action))
 }
 
-// Returns each mark or press that its defender's next line ends as it starts, with that line, in
-// the play's order. An empty span isn't enough, since one that starts last of all has that too.
-pub fn Timeline.instant_chases(self, play: Play) -> List<(ActionId, ActionId)> {
+// A mark or press that takes no time, since its defender's next line ends it as it starts.
+pub data InstantChase { chase: ActionId, ended_by: ActionId }
+
+// Returns them in the play's order. An empty span isn't enough to find them, since a mark or press
+// that starts last of all has that too.
+pub fn Timeline.instant_chases(self, play: Play) -> List<InstantChase> {
   claim every id: ActionId {
     every next: ActionId {
-      result.has((id, next)) == is_ended_at_once(id, next, @times, play)
+      result.has(InstantChase { chase: id, ended_by: next })
+        == is_ended_at_once(id, next, @times, play)
     }
   }
 
-  var found = List<(ActionId, ActionId)>()
+  var found = List<InstantChase>()
   for next, previous in play.previous_actions() {
     invariant every id: ActionId {
       every other: ActionId {
-        found.has((id, other)) == (other < next and is_ended_at_once(id, other, @times, play))
+        found.has(InstantChase { chase: id, ended_by: other })
+          == (other < next and is_ended_at_once(id, other, @times, play))
       }
     }
 
     id = previous else continue
     start = @times.get(start_of(id)) else continue
     if play.actions[id].deed is :chase(_) and @times.get(start_of(next)) == start {
-      found.push((id, next))
+      found.push(InstantChase { chase: id, ended_by: next })
     }
   }
 
-  found.sorted()
+  found.sorted_by(instant => instant.chase)
 }
 
 fn judged(play: Play, tracks: [Track], kicked: Kicked, escorts: [Escort]) -> Attempt {
