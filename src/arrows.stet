@@ -71,7 +71,7 @@ fn numbers(stage: Stage, play: Play, attempts: [Attempt]) -> List<Html> {
 
   var marks = List<Html>()
   for attempt in attempts.sorted_by(attempt => attempt.verdict.rating() == :safe) {
-    (number, rating) = (play.actions[attempt.action].number, attempt.verdict.rating())
+    (number, rating) = (attempt.pass.number, attempt.verdict.rating())
     choices = badge_places(stage, ends_of(attempt.verdict), badge_width(label(number, rating)))
     area = choices.first_where(choice => room.is_free(choice)) else continue
     room.cover(area)

@@ -34,7 +34,7 @@ pub fn from_report(play: Play, timeline: Timeline, width: F64) -> Captions {
 
 fn Captions.add_pass(edit self, play: Play, attempt: Attempt) {
   rating = attempt.verdict.rating()
-  tag = badge(play.actions[attempt.action].number, rating)
+  tag = badge(attempt.pass.number, rating)
   @parts.push("<g class='{rating.name}' transform='translate(18,{@height + 9.0})'>{tag}</g>")
   @add_entry(rating.name, report.headline(play, attempt), report.details(play, attempt).join(" "))
 }

@@ -48,9 +48,7 @@ pub fn draw(stage: Stage, play: Play, timeline: Timeline, width: F64) -> Html {
     (start, end) = attempt.verdict.span()
     marks.push(bar(axis, 0, (start, end), "solid {attempt.verdict.rating().name}", 16.0))
     middle = px(axis.x((start + end) / 2))
-    marks.push(
-      "<text class='badge' x='{middle}' y='15'>{play.actions[attempt.action].number}</text>\n"
-    )
+    marks.push("<text class='badge' x='{middle}' y='15'>{attempt.pass.number}</text>\n")
   }
 
   sweep = stage.sweeping(width - names_width)

@@ -42,8 +42,8 @@ test "a mark can end in mid-step, or as it starts" {
 test "a presser sees a kick just a reaction time later, even one that opens the play" {
   (time, reaction) = (each(0, 1000), each(1, 250))
   kick = Kick { from: spot(0, 0), time, speed: 12_000, slowing: 2000 }
-  (tracks, kicks) =
-    (two_tracks(), [Kicked { action: 0, pass: Pass { receiver: 1, kick: 12_000 }, kick }])
+  pass = Pass { number: 1, receiver: 1, kick: 12_000 }
+  (tracks, kicks) = (two_tracks(), [Kicked { action: 0, pass, kick }])
   scene = Scene { tracks, kicks, first_passer: 0, reaction }
   expect scene.sighting(:ball, time + reaction - 1) == spot(0, 0)
   expect scene.sighting(:ball, time + reaction) == spot(10, 0)

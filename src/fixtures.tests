@@ -57,25 +57,26 @@ pub fn generated_play(starts: [(u8, u8); 5], steps: [Step], may_look_ahead: Bool
 
   var holder = 0, pass_count = 0, run_counts = [0; 5]
   for id, step in steps {
-    (player, deed, number): (PlayerId, Deed, Int) = match step.move {
+    (player, deed): (PlayerId, Deed) = match step.move {
       :pass(move) => {
         passer = replace(edit holder, (holder + 1 + Int(move.receiver) % 2) % 3)
         pass_count += 1
-        (passer, :pass(Pass { receiver: holder, kick: 16_000 - 40 * Int(move.ease) }), pass_count)
+        kick = 16_000 - 40 * Int(move.ease)
+        (passer, :pass(Pass { number: pass_count, receiver: holder, kick }))
       }
       :run(move) => {
         runner = Int(move.runner) % 5
         run_counts[runner] += 1
-        (runner, :run(move.run_by(play.players[runner])), run_counts[runner])
+        (runner, :run(move.run_by(play.players[runner], run_counts[runner])))
       }
       :chase(move) => {
         defender = 3 + Int(move.defender) % 2
-        (defender, :chase(move.chase_by(play.players[defender])), 0)
+        (defender, :chase(move.chase_by(play.players[defender])))
       }
     }
 
     cues = step.cues_among(if may_look_ahead { steps } else { steps[..id] })
-    play.actions.push(Action { line: id + 1, player, deed, number, cues, wait: 7 * Int(step.wait) })
+    play.actions.push(Action { line: id + 1, player, deed, cues, wait: 7 * Int(step.wait) })
   }
 
   play
@@ -83,13 +84,13 @@ pub fn generated_play(starts: [(u8, u8); 5], steps: [Step], may_look_ahead: Bool
 
 fn eased(player: Player, ease: u8) -> Int { player.speed - 7 * Int(ease) }
 
-fn RunMove.run_by(self, runner: Player) -> Run {
+fn RunMove.run_by(self, runner: Player, number: Int) -> Run {
   pace: Pace = match @pace {
     :speed(ease) => :speed(eased(runner, ease))
     :count(count) => :count(100 + count % 20_000)
   }
 
-  Run { stops: @stops.map(stop => spot_from(stop)), pace }
+  Run { number, stops: @stops.map(stop => spot_from(stop)), pace }
 }
 
 fn ChaseMove.chase_by(self, defender: Player) -> Chase {

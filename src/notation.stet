@@ -153,7 +153,8 @@ fn Draft.read_run(edit self, edit line: Line) -> Action {
   while line.eat("then") { stops.push(@read_spot(edit line)) }
   pace = read_pace(edit line, @players[player])
   @run_counts.increment(player)
-  Action { line: line.number, player, deed: :run(Run { stops, pace }), number: @run_counts[player] }
+  run = Run { number: @run_counts[player], stops, pace }
+  Action { line: line.number, player, deed: :run(run) }
 }
 
 fn read_pace(edit line: Line, runner: Player) -> Pace {
@@ -188,7 +189,7 @@ fn Draft.read_chase(self, edit line: Line, is_mark: Bool) -> Action {
   target: Target = if is_mark { :player(@read_marked(edit line)) } else { :ball }
   gap = if line.eat("gap") { line.length(:gap) } else { default_gap }
   speed = read_speed(edit line, @players[player])
-  Action { line: line.number, player, deed: :chase(Chase { target, gap, speed }), number: 0 }
+  Action { line: line.number, player, deed: :chase(Chase { target, gap, speed }) }
 }
 
 fn Draft.read_marked(self, edit line: Line) -> PlayerId {
@@ -214,7 +215,7 @@ fn Draft.read_pass(edit self, edit line: Line) -> Action {
   kick = if line.eat("kick") { line.amount(:kick_speed) } else { @settings.kick }
   @holder = receiver
   @pass_count += 1
-  Action { line: line.number, player, deed: :pass(Pass { receiver, kick }), number: @pass_count }
+  Action { line: line.number, player, deed: :pass(Pass { number: @pass_count, receiver, kick }) }
 }
 
 fn Draft.read_attacker(self, edit line: Line) -> PlayerId {

@@ -19,11 +19,11 @@ test "players, runs and passes are read" {
   play = parse(squad + "run ana to 9,9 then 20,9 speed 3\nPASS Ana TO Ben kick 9 wait 0.4")
   expect play.settings == Settings {}
   expect play.players[2] == Player { name: "Dev", side: :defense, start: spot(10, 12), speed: 4000 }
-  run = Run { stops: [spot(9, 9), spot(20, 9)], pace: :speed(3000) }
-  pass = Pass { receiver: 1, kick: 9000 }
+  run = Run { number: 1, stops: [spot(9, 9), spot(20, 9)], pace: :speed(3000) }
+  pass = Pass { number: 1, receiver: 1, kick: 9000 }
   expect play.actions == [
-    Action { line: 4, player: 0, deed: :run(run), number: 1 },
-    Action { line: 5, player: 0, deed: :pass(pass), number: 1, wait: 400 },
+    Action { line: 4, player: 0, deed: :run(run) },
+    Action { line: 5, player: 0, deed: :pass(pass), wait: 400 },
   ]
 }
 
@@ -39,8 +39,8 @@ test "settings and players can come last, in a file from any editor" {
     defending: Defending { reaction: 0, reach: meter },
   }
 
-  expect play.actions[0].deed == :pass(Pass { receiver: 1, kick: 14_000 })
-  expect play.actions[1].deed == :run(Run { stops: [spot(60, 40)], pace: :speed(5000) })
+  expect play.actions[0].deed == :pass(Pass { number: 1, receiver: 1, kick: 14_000 })
+  expect play.actions[1].deed == :run(Run { number: 1, stops: [spot(60, 40)], pace: :speed(5000) })
 }
 
 test "names can be in any script, with any punctuation inside" {
@@ -65,10 +65,9 @@ test "a run can't be faster than its player" {
 
 test "a run can have a count in place of a speed" {
   play = parse(squad + "run Dev to 9,9 then 20,9 IN 2.125 when Ana passes wait 1\npass Ana to Ben")
-  run = Run { stops: [spot(9, 9), spot(20, 9)], pace: :count(2125) }
+  run = Run { number: 1, stops: [spot(9, 9), spot(20, 9)], pace: :count(2125) }
   cues: List<Event> = [Event { action: 1, phase: :start }]
-  expect play.actions[0]
-    == Action { line: 4, player: 2, deed: :run(run), number: 1, cues, wait: 1000 }
+  expect play.actions[0] == Action { line: 4, player: 2, deed: :run(run), cues, wait: 1000 }
 }
 
 test "a count is from 0.1 to 600 seconds" {

@@ -21,8 +21,9 @@ pub type Side = attack | defense
 
 pub data Player { name: Text, side: Side, start: Point, speed: RunSpeed }
 
-pub data Run { stops: List<Point>, pace: Pace }
-pub data Pass { receiver: PlayerId, kick: KickSpeed }
+// Each player's runs are numbered from 1, and so are all of the play's passes.
+pub data Run { number: Int, stops: List<Point>, pace: Pace }
+pub data Pass { number: Int, receiver: PlayerId, kick: KickSpeed }
 
 // A marker follows one player, and a presser whoever is getting the ball.
 pub type Target = player(PlayerId) | ball
@@ -50,14 +51,7 @@ pub fn end_of(action: ActionId) -> Event {
 }
 
 // An action starts `wait` after its cues have happened and the action before it has handed over.
-pub data Action {
-  line: Int,
-  player: PlayerId,
-  deed: Deed,
-  number: Int,  // Counts from 1, among the player's runs or among all the passes. A chase has 0.
-  cues: List<Event> = [],
-  wait: Time = 0,
-}
+pub data Action { line: Int, player: PlayerId, deed: Deed, cues: List<Event> = [], wait: Time = 0 }
 
 pub data Play { settings: Settings, players: List<Player>, actions: List<Action> }
 
@@ -81,9 +75,9 @@ pub fn Play.name_of(self, id: ActionId) -> Text {
   action = @actions[id]
   player = @players[action.player].name
   match action.deed {
-    :run(_) if action.number == 1 => "{player}'s run"
-    :run(_) => "{player}'s {ordinal(action.number)} run"
-    :pass(pass) => "pass {action.number} ({player} to {@players[pass.receiver].name})"
+    :run(run) if run.number == 1 => "{player}'s run"
+    :run(run) => "{player}'s {ordinal(run.number)} run"
+    :pass(pass) => "pass {pass.number} ({player} to {@players[pass.receiver].name})"
     :chase(chase) => match chase.target {
       :player(marked) => "{player}'s mark on {@players[marked].name}"
       :ball => "{player}'s press"

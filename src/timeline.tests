@@ -207,7 +207,7 @@ test "a run with a count goes through its stops in order, and never jumps or bea
   play = seeded_play(each(0..40), [:chases, :counts])
   timeline = resolve(play)
   for id, action in play.actions {
-    :run(Run { stops, pace: :count(_) }) = action.deed else continue
+    :run(Run { stops, pace: :count(_), .. }) = action.deed else continue
     (some(start), some(end)) = timeline.span(id) else continue
     track = timeline.tracks[action.player]
     var reached = 0
