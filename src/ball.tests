@@ -1,4 +1,4 @@
-import ./fixtures { spot }
+import ./fixtures { add_run, spot }
 import ./geometry { meter }
 
 // It rolls 10 t - t² meters in t seconds, and stops after 5 seconds and 25 meters.
@@ -9,7 +9,7 @@ fn standing(point: Point) -> Track { Track(point, 5000) }
 fn running(from: Point, to: Point, speed: Int) -> Track {
   var track = Track(from, speed)
   track.stand_until(kick.time)
-  track.run_to(to, speed)
+  add_run(edit track, to, speed)
   track
 }
 

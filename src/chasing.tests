@@ -1,5 +1,5 @@
 import ./ball { Kick }
-import ./fixtures { spot }
+import ./fixtures { add_run, spot }
 import ./geometry { meter }
 import ./play { Gap, Pass }
 import ./track { RunSpeed }
@@ -8,7 +8,7 @@ import ./track { RunSpeed }
 fn two_tracks() -> List<Track> {
   var runner = Track(spot(10, 0), 5000)
   runner.stand_until(5000)
-  runner.run_to(spot(10, 20), 5000)
+  add_run(edit runner, spot(10, 20), 5000)
   [Track(spot(0, 0), 5000), runner]
 }
 

@@ -7,10 +7,17 @@ import ./pacing { Pace }
 import ./play {
   Action, Chase, Deed, Event, Pass, Phase, Play, Player, PlayerId, Run, Settings, Target, ordinal,
 }
+import ./running { follow }
 import ./threat { Reaction }
+import ./track { RunSpeed, Track }
 
 // A point in whole meters.
 pub fn spot(x: Int, y: Int) -> Point { Point { x: x * meter, y: y * meter } }
+
+// Adds a run with one stop, which starts as the track ends.
+pub fn add_run(edit track: Track, stop: Point, speed: RunSpeed) {
+  _ = follow(edit track, [stop], :speed(speed), track.end().time)
+}
 
 // Two attackers who stand 15 m apart, on lines 1 and 2.
 pub const ana_and_ben = """

@@ -6,6 +6,7 @@ import ./geometry { Time, between, distance }
 import ./motion { Frame, Stage, pace_of, player_frames }
 import ./pitch { piece }
 import ./play { Play }
+import ./running { follow }
 import ./timeline { Timeline }
 import ./track { Track }
 import ./verdict { Threat }
@@ -35,13 +36,11 @@ fn sprint(stage: Stage, play: Play, kicked: Time, threat: Threat) -> Html {
   growth = stage.growing(start, end, reach, reach + speed * (end - start))
   cover = placed(stage, chance.from, "<circle class='cover' r='0'>{growth}</circle>")
 
-  var track = Track(chance.from, speed)
-  track.stand_until(start)
+  // The ghost sprints until the ball is within reach, which it may be already.
   gap = distance(chance.from, chance.at)
-  if gap > reach {
-    track.run_to(between(chance.from, chance.at, gap - reach, gap), speed)
-  }
-
+  goal = if gap > reach { between(chance.from, chance.at, gap - reach, gap) } else { chance.from }
+  var track = Track(chance.from, speed)
+  _ = follow(edit track, [goal], :speed(speed), start)
   runner = piece(stage, player_frames(track), "<circle class='ghost' r='11'/>")
   "<g class='risky' opacity='0'>{stage.showing(start, end)}{cover}{runner}</g>\n"
 }

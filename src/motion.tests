@@ -1,11 +1,11 @@
 import ./browser { shown_at }
-import ./fixtures { Sketch, seeded_play, spot }
+import ./fixtures { Sketch, add_run, seeded_play, spot }
 import ./geometry { between, distance }
 import ./timeline { resolve }
 
 test "a track becomes an animation that holds still at both ends" {
   var track = Track(spot(1, 2), 5000)
-  track.run_to(spot(7, 10), 5000)
+  add_run(edit track, spot(7, 10), 5000)
   expect Stage { pixels_per_meter: 100.0, end: 2700 }.moving(player_frames(track)).text()
     == "<animateTransform attributeName='transform' type='translate' calcMode='spline'"
       + " keySplines='0 0 1 1;0 0 1 1;0 0 1 1' values='100,200;100,200;700,1000;700,1000'"
@@ -15,10 +15,10 @@ test "a track becomes an animation that holds still at both ends" {
 test "steps in a straight line become one frame, and a turn or a change of speed is kept" {
   var track = Track(spot(0, 0), 5000)
   for x in 1..=20 {
-    track.run_to(spot(x, 0), if x <= 10 { 5000 } else { 2000 })
+    add_run(edit track, spot(x, 0), if x <= 10 { 5000 } else { 2000 })
   }
 
-  track.run_to(spot(20, 2), 2000)
+  add_run(edit track, spot(20, 2), 2000)
   expect frames_until(track, 9000).map(frame => frame.time) == [0, 2000, 7000, 8000]
 }
 

@@ -13,7 +13,7 @@ spec fn makes_every_run(timeline: Timeline, play: Play) -> Bool {
     if action.deed is :run(run) and timeline.times.get(start_of(id)) is some(start) {
       timeline.times.get(end_of(id)) is some(end)
         and timeline.tracks.get(action.player) is some(track)
-        and is_run(track, run, start, end)
+        and is_run(track, run.stops, run.pace, start, end)
     }
   }
 }

@@ -128,7 +128,7 @@ fn Rehearsal.make_run(edit self, play: Play, id: ActionId, run: Run) {
   claim @schedule.times.get(end_of(id)) is some(end)
     and adds_event(old @schedule.times, @schedule.times, end_of(id), end)
 
-  end = follow(edit @tracks[play.actions[id].player], run, @now)
+  end = follow(edit @tracks[play.actions[id].player], run.stops, run.pace, @now)
   @schedule.finish(play, id, end)
   proof run_is_added(old self, self, play, id, run, end)
 }

@@ -1,7 +1,6 @@
 // Puts a run on its player's track.
 import ./geometry { Distance, Point, Time, distance, partway }
-import ./pacing { are_possible, keep_pace, leg_times }
-import ./play { Run }
+import ./pacing { Pace, are_possible, keep_pace, leg_times }
 import ./track { Track, agree_until, place_at, rests_at_the_end }
 
 // Where the leg to each stop begins.
@@ -23,52 +22,51 @@ spec fn is_leg(track: Track, a: Point, b: Point, start: Int, duration: Int) -> B
 // pause. `times` says how long each leg takes.
 spec fn is_timed_run(
   track: Track,
-  run: Run,
+  stops: [Point],
+  pace: Pace,
   start: Time,
   lengths: [Distance],
   times: [Time],
 ) -> Bool {
   from = place_at(track, start)
-  are_the_lengths(lengths, from, run.stops)
+  are_the_lengths(lengths, from, stops)
     and are_possible(times, lengths, track.top_speed)
-    and keep_pace(times, lengths, run.pace, track.top_speed)
-    and every leg, stop in run.stops {
-      is_leg(track, leg_start(from, run.stops, leg), stop, start + times[..leg].sum(), times[leg])
+    and keep_pace(times, lengths, pace, track.top_speed)
+    and every leg, stop in stops {
+      is_leg(track, leg_start(from, stops, leg), stop, start + times[..leg].sum(), times[leg])
     }
 }
 
-pub spec fn is_run(track: Track, run: Run, start: Time, end: Time) -> Bool {
+pub spec fn is_run(track: Track, stops: [Point], pace: Pace, start: Time, end: Time) -> Bool {
   any lengths: List<Distance> {
     any times: List<Time> {
-      is_timed_run(track, run, start, lengths, times) and end == start + times.sum()
+      is_timed_run(track, stops, pace, start, lengths, times) and end == start + times.sum()
     }
   }
 }
 
-// Returns when the run ends.
-pub fn follow(edit track: Track, run: Run, start: Time) -> Time {
+// Adds a run through these stops, and returns when it ends.
+pub fn follow(edit track: Track, stops: [Point], pace: Pace, start: Time) -> Time {
   claim result >= start
   claim agree_until(old track, track, start)
   claim (old track).end().time <= start and track.end().time == result
-  claim is_run(track, run, start, result)
+  claim is_run(track, stops, pace, start, result)
 
   from = track.end().point
-  lengths: List<Distance> = List.filled_by(
-    run.stops.size,
-    leg => distance(run.stops.get(leg - 1) else from, run.stops[leg]),
-  )
-  times = leg_times(lengths, run.pace, track.top_speed)
+  lengths: List<Distance> =
+    List.filled_by(stops.size, leg => distance(stops.get(leg - 1) else from, stops[leg]))
+  times = leg_times(lengths, pace, track.top_speed)
   track.stand_until(start)
-  for leg, stop in run.stops {
+  for leg, stop in stops {
     invariant track.end().time == start + times[..leg].sum()
-    invariant track.end().point == leg_start(from, run.stops, leg)
+    invariant track.end().point == leg_start(from, stops, leg)
     invariant agree_until(old track, track, start) and place_at(track, start) == from
 
     invariant every done in 0..leg {
       is_leg(
         track,
-        leg_start(from, run.stops, done),
-        run.stops[done],
+        leg_start(from, stops, done),
+        stops[done],
         start + times[..done].sum(),
         times[done],
       )
@@ -78,19 +76,26 @@ pub fn follow(edit track: Track, run: Run, start: Time) -> Time {
     proof rests_at_the_end(track)
   }
 
-  prove is_timed_run(track, run, start, lengths, times)
+  prove is_timed_run(track, stops, pace, start, lengths, times)
   track.end().time
 }
 
 // Where the player goes after a run doesn't matter.
-pub proof fn run_ignores_the_future(a: Track, b: Track, run: Run, start: Time, end: Time) {
-  require is_run(a, run, start, end), agree_until(a, b, end)
-  claim is_run(b, run, start, end)
+pub proof fn run_ignores_the_future(
+  a: Track,
+  b: Track,
+  stops: [Point],
+  pace: Pace,
+  start: Time,
+  end: Time,
+) {
+  require is_run(a, stops, pace, start, end), agree_until(a, b, end)
+  claim is_run(b, stops, pace, start, end)
 
   prove every lengths: List<Distance> {
     every times: List<Time> {
-      if is_timed_run(a, run, start, lengths, times) and end == start + times.sum() {
-        is_timed_run(b, run, start, lengths, times)
+      if is_timed_run(a, stops, pace, start, lengths, times) and end == start + times.sum() {
+        is_timed_run(b, stops, pace, start, lengths, times)
       }
     }
   } by {

@@ -1,5 +1,5 @@
 import ./ball { Kick }
-import ./fixtures { spot }
+import ./fixtures { add_run, spot }
 import ./track { RunSpeed }
 
 // It rolls 10 t - t² meters along y = 20, and is received after 3 seconds at x = 31.
@@ -37,7 +37,7 @@ test "a defender in the way blocks the ball before they've reacted" {
 test "a defender starts from where their own run has taken them" {
   var defender = Track(spot(26, 26), 2000)
   expect not best_chance(defender, flight, usual).intercepts()
-  defender.run_to(spot(26, 22), 2000)
+  add_run(edit defender, spot(26, 22), 2000)
   expect best_chance(defender, flight, usual).intercepts()
 }
 
@@ -48,7 +48,7 @@ test "a defender whose own run crosses the ball is never called safe" (
   defending: Defending,
 ) {
   var defender = Track(Point { x: start.x / 5, y: start.y / 5 }, speed)
-  defender.run_to(spot(10 + goal % 22, 20), speed)
+  add_run(edit defender, spot(10 + goal % 22, 20), speed)
   touches = any step in 0..=300 {
     gap = distance(defender.position(1000 + step * 10), flight.position(step * 10))
     gap + 3 <= defending.reach  // Positions are rounded to the micrometer.

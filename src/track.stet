@@ -60,16 +60,6 @@ pub proof fn rests_at_the_end(track: Track) {
   claim rests_from(track, track.end().time, track.end().point)
 }
 
-// The least whole number of milliseconds in which `speed` covers the way from a to b.
-pub spec fn leg_time(a: Point, b: Point, speed: RunSpeed) -> Int {
-  opaque
-
-  claim result >= 0 and (result == 0) == (a == b)
-  claim (result - 1) * speed < distance(a, b) <= result * speed
-
-  distance(a, b).ceil_div(speed)
-}
-
 pub fn Track.new(start: Point, top_speed: RunSpeed) -> Track {
   claim result.top_speed == top_speed
   claim result.end() == Waypoint { time: 0, point: start }
@@ -118,21 +108,6 @@ pub fn Track.stand_until(edit self, time: Time) {
 
   last = @end()
   if time > last.time { @head_for(Waypoint { time, point: last.point }, time) }
-}
-
-// The time is rounded up, so the player is never faster than `speed`.
-pub fn Track.run_to(edit self, point: Point, speed: RunSpeed) {
-  require speed <= @top_speed
-  claim agree_until(old self, self, (old self).end().time)
-  claim @end().point == point
-  claim @end().time == (old self).end().time + leg_time((old self).end().point, point, speed)
-  claim every moment in (old self).end().time..@end().time {
-    from = (old self).end()
-    place_at(self, moment)
-      == partway(from.point, point, moment - from.time, @end().time - from.time)
-  }
-
-  @run_for(distance(@end().point, point).ceil_div(speed), point)
 }
 
 // Takes `duration` to get to `point`, even if the player is already there.

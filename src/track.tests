@@ -1,10 +1,10 @@
-import ./fixtures { spot }
+import ./fixtures { add_run, spot }
 
 test "a player waits, runs two legs and then stands still" {
   var track = Track(spot(0, 0), 5000)
   track.stand_until(1000)
-  track.run_to(spot(6, 8), 5000)
-  track.run_to(spot(6, 12), 2000)
+  add_run(edit track, spot(6, 8), 5000)
+  add_run(edit track, spot(6, 12), 2000)
 
   expect track.end().time == 5000
   expect track.position(0) == spot(0, 0) and track.position(1000) == spot(0, 0)
@@ -15,7 +15,7 @@ test "a player waits, runs two legs and then stands still" {
 
 test "a run to where the player stands takes no time" {
   var track = Track(spot(3, 3), 5000)
-  track.run_to(spot(3, 3), 5000)
+  add_run(edit track, spot(3, 3), 5000)
   expect track.end().time == 0
 }
 
@@ -29,7 +29,7 @@ test "no two moments are farther apart than the player can run" (
   var track = Track(start, speed)
   for (pause, point) in legs {
     track.stand_until(track.end().time + pause)
-    track.run_to(point, speed)
+    add_run(edit track, point, speed)
   }
 
   // Positions between waypoints are rounded to the micrometer.

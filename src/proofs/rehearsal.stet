@@ -76,7 +76,7 @@ pub spec fn has_played_run(
   if action.deed is :run(run) and times.get(end_of(id)) is some(end) {
     times.get(start_of(id)) is some(start)
       and tracks.get(action.player) is some(track)
-      and is_run(track, run, start, end)
+      and is_run(track, run.stops, run.pace, start, end)
       and end <= track.end().time
   } else {
     true
@@ -237,7 +237,8 @@ proof fn runs_stay(before: Rehearsal, after: Rehearsal, play: Play) {
       run_ignores_the_future(
         before.tracks[action.player],
         after.tracks[action.player],
-        run,
+        run.stops,
+        run.pace,
         start,
         end,
       )
@@ -450,7 +451,7 @@ proof fn run_is_added(
   require before.schedule.times.get(start_of(id)) == before.now
   require adds_event(before.schedule.times, after.schedule.times, end_of(id), end)
   require adds_move(before.tracks, after.tracks, play.actions[id].player, before.now, end)
-  require is_run(after.tracks[play.actions[id].player], run, before.now, end)
+  require is_run(after.tracks[play.actions[id].player], run.stops, run.pace, before.now, end)
   claim after.is_right(play)
 
   passes_stay(before, after, play)
