@@ -3,7 +3,7 @@ import markup
 import ./arrows { placed }
 import ./ball { Flight, ShortPass }
 import ./geometry { Time, between, distance }
-import ./motion { Frame, Stage, pace_of, player_frames }
+import ./motion { Frame, Stage, frames_of, pace_of }
 import ./pitch { piece }
 import ./play { Play }
 import ./running { follow }
@@ -41,7 +41,7 @@ fn sprint(stage: Stage, play: Play, kicked: Time, threat: Threat) -> Html {
   goal = if gap > reach { between(chance.from, chance.at, gap - reach, gap) } else { chance.from }
   var track = Track(chance.from, speed)
   _ = follow(edit track, [goal], :speed(speed), start)
-  runner = piece(stage, player_frames(track), "<circle class='ghost' r='11'/>")
+  runner = piece(stage, frames_of(track.waypoints), "<circle class='ghost' r='11'/>")
   "<g class='risky' opacity='0'>{stage.showing(start, end)}{cover}{runner}</g>\n"
 }
 

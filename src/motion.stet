@@ -15,14 +15,14 @@ const linger = 900  // It has to be less than `lead_out`.
 // steady motion, and up to 2 for a ball that has nearly stopped when it gets here.
 pub data Frame { time: Time, point: Point, pace: F64 = 1.0 }
 
-pub fn player_frames(track: Track) -> List<Frame> {
-  track.waypoints.map(waypoint => Frame { time: waypoint.time, point: waypoint.point })
+// Steady motion from each waypoint to the next.
+pub fn frames_of(route: [Waypoint]) -> List<Frame> {
+  route.map(waypoint => Frame { time: waypoint.time, point: waypoint.point })
 }
 
-// A chase may go on after the play's `end`, and that part is left out.
+// A player's frames. A chase may go on after the play's `end`, and that part is left out.
 pub fn frames_until(track: Track, end: Time) -> List<Frame> {
-  route = thinned(track.route(0, min(end, track.end().time)))
-  route.map(waypoint => Frame { time: waypoint.time, point: waypoint.point })
+  frames_of(thinned(track.route(0, min(end, track.end().time))))
 }
 
 const tolerance = 100.0  // In micrometers, along each axis. It's far less than a pixel.
@@ -71,7 +71,7 @@ pub fn ball_frames(timeline: Timeline) -> List<Frame> {
 }
 
 fn carried(holder: Track, from: Time, to: Time) -> List<Frame> {
-  holder.route(from, to)[1..].map(waypoint => Frame { time: waypoint.time, point: waypoint.point })
+  frames_of(holder.route(from, to)[1..])
 }
 
 pub fn pace_of(flight: Flight) -> F64 {

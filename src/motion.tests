@@ -6,7 +6,7 @@ import ./timeline { resolve }
 test "a track becomes an animation that holds still at both ends" {
   var track = Track(spot(1, 2), 5000)
   add_run(edit track, spot(7, 10), 5000)
-  expect Stage { pixels_per_meter: 100.0, end: 2700 }.moving(player_frames(track)).text()
+  expect Stage { pixels_per_meter: 100.0, end: 2700 }.moving(frames_of(track.waypoints)).text()
     == "<animateTransform attributeName='transform' type='translate' calcMode='spline'"
       + " keySplines='0 0 1 1;0 0 1 1;0 0 1 1' values='100,200;100,200;700,1000;700,1000'"
       + " keyTimes='0;0.16;0.56;1' dur='5000ms' repeatCount='indefinite'/>"
