@@ -57,33 +57,36 @@ fn not_written(error: io.Error) -> Failure {
   Failure { problem: :not_written, message: "the SVG wasn't written: {error}" }
 }
 
-// It goes by what the file holds, since a play that comes through a pipe has no name to compare.
-// Only a regular file is read, as reading a pipe or a terminal would wait.
-fn holds_play(file: Path, text: Str) -> Bool {
-  stat = io.stat(file) else return false
-  stat.kind == :file and stat.size == text.size and io.read(file) == text.bytes
-}
-
+// -o has two guards, and each refuses something that the other lets through.
+//
+// This is the first, so its message wins. It needs only the play's text, and runs before the play
+// is worked out, so it's also reported ahead of a circle of cues. It's the only one that stops
+// `-o /dev/stdout >> PLAY`, since the second lets a standard stream through.
 fn check_not_the_play(out: cli.File, text: Str) {
-  is_play = holds_play(out.path(), text) catch e { fail not_written(e) }
-  if is_play {
+  // It goes by what the file holds, since a play that comes through a pipe has no name to compare.
+  // Only a regular file is read, as reading a pipe or a terminal would wait.
+  file = out.path()
+  stat = io.stat(file) else return
+  if stat.kind == :file and stat.size == text.size and io.read(file) == text.bytes {
     fail Failure { problem: :bad_file, message: "the SVG would overwrite the play" }
   }
 }
 
-fn may_save_to(file: Path) -> Bool {
-  if streams.has(file.display()) { return true }
-  stat = io.stat(file) else return true
-  stat.kind != :file or stat.size == 0 or io.open(file).read_exact(0, 4) == "<svg".bytes
-}
-
-// It looks at the file just before saving, since a long play can take seconds to draw.
-fn write_picture(out: cli.File?, svg: Str) {
-  if out is some(file) and not may_save_to(file.path()) {
-    message = "{file.text()} isn't a picture, so it wasn't replaced"
+// This is the second, which protects every other file and keeps the claim above. It runs just
+// before the save, since a long play can take seconds to draw and the file could change in that
+// time.
+fn check_replaceable(out: cli.File) {
+  file = out.path()
+  if streams.has(file.display()) { return }
+  stat = io.stat(file) else return
+  if stat.kind == :file and stat.size != 0 and io.open(file).read_exact(0, 4) != "<svg".bytes {
+    message = "{out.text()} isn't a picture, so it wasn't replaced"
     fail Failure { problem: :bad_file, message }
   }
+}
 
+fn write_picture(out: cli.File?, svg: Str) {
+  if out is some(file) { check_replaceable(file) }
   io.save_or_print(out?.path(), add => add(svg))
 }
 
@@ -94,7 +97,10 @@ fn run(options: Options) {
     fail Failure { problem: :bad_play, message: "{place}{mistake.message}" }
   }
 
-  if options.out is some(out) { check_not_the_play(out, text) }
+  if options.out is some(out) {
+    check_not_the_play(out, text) catch io.Error(e) { fail not_written(e) }
+  }
+
   resolved = timeline.resolve(play) catch deadlock {
     fail Failure { problem: :bad_play, message: deadlock.explain(play) }
   }

@@ -53,7 +53,12 @@ for name in in ./in folder/../in soft hard; do
   done
 done
 
-# Nor is another play, even one of the same size.
+# Not even by way of a standard stream, which is added to if it leads to any other file.
+expect_exit 2 sh -c '"$0" in -o /dev/stdout >> in' "$PROGRAM"
+expect_text err 'the SVG would overwrite the play'
+cmp kept in
+
+# Another play isn't lost either, even one of the same size.
 tr A Z < in > other
 cp other kept
 ln -s other other-soft
