@@ -1,26 +1,15 @@
 # Passes Into Space
 
-Arrows on a whiteboard say nothing about timing. Write down your players, their speeds, their runs
-and their cues, and `passes` works out when everything happens. It aims each pass at where the
-receiver will be, checks whether a defender could get there first, and writes an animated SVG with
-the risky passes highlighted. Open the SVG in any web browser.
+This program helps a youth coach to see whether a passing play will work. Arrows on a whiteboard say
+nothing about timing, so here you write down your players, their speeds, their runs and their cues,
+and the program works out when everything happens. It aims each pass at where the receiver will be,
+and checks whether a defender could get there first. You get a short report on each pass, and an
+animated picture with the risky passes highlighted.
 
-    stet build                                       # writes the program to tmp/main
-    tmp/main examples/overlap.play -o overlap.svg    # the last pass is risky
-    tmp/main examples/too-early.play > early.svg     # the second pass is unreachable
-    tmp/main examples/decoy.play -o decoy.svg        # a run pulls a marker out of the lane
-    tmp/main examples/on-three.play -o three.svg     # two runners arrive on the same count
-    tmp/main examples/stuck.play                     # two cues wait on each other
+## Your first play
 
-A report on each pass goes to standard error, and `-` reads the play from standard input. The exit
-code is 0 if the play was drawn, even with flagged passes or late runs, 1 for a mistake in the play,
-2 for a bad option, a play that can't be read or an `-o` that's refused, and 3 if the SVG couldn't
-be written.
-
-`-o` only replaces an ordinary file if it's empty or begins with `<svg`. Any other, such as a play,
-is left untouched. It can also name a new file, a pipe or a device.
-
-## Writing a play
+A play is a text file. This one is examples/wall-pass.play, where Ana passes to Ben and runs past
+Dev for the return:
 
     title Wall pass
     player Ana at 5,15 speed 5.5
@@ -31,7 +20,13 @@ is left untouched. It can also name a new file, a pipe or a device.
     run Ana to 14,17 then 28,14 when Ben receives
     pass Ben to Ana wait 0.3
 
-Its report is:
+Run these two commands in this folder. The first builds the program as tmp/main, and you only need
+it once. The second works the play out.
+
+    stet build
+    tmp/main examples/wall-pass.play -o wall-pass.svg
+
+It saves the picture as wall-pass.svg, which you can open in any web browser, and prints this:
 
     pass 1 (Ana to Ben): safe
       Kicked at 0.00 s from 5.0,15.0, and received at 1.04 s at 14.0,8.0.
@@ -41,9 +36,36 @@ Its report is:
       Dev can cut it out at 1.78 s at 12.2,12.8.
       A kick of 17 m/s would be safe.
 
-Numbers are in meters and seconds, with up to three decimal places. `x,y` is measured from the top
-left corner. A name is one word, case doesn't matter, and `# ` starts a comment. A line ends at LF,
-CR LF, CR, VT, FF, U+0085, U+2028 or U+2029, so pasted text can have any of them.
+To take that advice, change the last line to `pass Ben to Ana kick 17 wait 0.3`, and run it again.
+
+There are five more plays in examples/, which you can run in the same way:
+- In overlap.play, the last pass is risky.
+- In too-early.play, the second pass is unreachable.
+- In decoy.play, a run pulls a marker out of the lane.
+- In on-three.play, two runners arrive on the same count.
+- In stuck.play, two cues wait on each other, so the program names them and draws nothing.
+
+## Running the program
+
+The program calls itself `passes` in its messages. Give it the play's file, or `-` to read the play
+from standard input. The report goes to standard error. The picture is an SVG, which goes to the
+file that `-o` names, or else to standard output.
+
+`-o` only replaces an ordinary file if it's empty or begins with `<svg`. Any other, such as a play,
+is left untouched. It can also name a new file, a pipe or a device.
+
+The exit code is 0 if the play was drawn, even with flagged passes or late runs. It's 1 for a
+mistake in the play, and 2 for a bad option, a play that can't be read or an `-o` that's refused.
+It's 3 if the picture couldn't be written.
+
+## Writing a play
+
+Numbers are in meters and seconds, with up to three decimal places. A place is written `x,y`, and is
+measured from the top left corner. `# ` starts a comment. A line ends at LF, CR LF, CR, VT, FF,
+U+0085, U+2028 or U+2029, so pasted text can have any of them.
+
+A name is one word, and case doesn't matter. The Turkish dotted İ and dotless ı are an exception,
+since neither matches any other letter. So `İlkay` isn't found as `ilkay`, or `Yıldız` as `YILDIZ`.
 
 | Line | Meaning |
 |-|-|
@@ -96,6 +118,8 @@ Markers and pressers move in steps of 0.1 s, toward where their target was `reac
 the step began. For each who's pressing, or marking the receiver, the report has a line such as
 `Dev is 1.5 m from Ben as it arrives.`
 
+A play can also have these settings, each on a line of its own:
+
 | Setting | Default | Range | Meaning |
 |-|-|-|-|
 | `title TEXT` | Passing play | | The picture's heading. |
@@ -110,7 +134,11 @@ the step began. For each who's pressing, or marking the receiver, the report has
 The ball rolls straight along the ground, and is aimed at the first place where it can meet the
 receiver. If it would stop before it could, the pass is **unreachable**, and the passer keeps the
 ball. A pass is **risky** if a defender, who reacts and then sprints straight, could get within
-reach of the ball no later than the receiver does. Otherwise it's **safe**.
+reach of the ball no later than the receiver does. Otherwise it's **safe**. A risky or
+unreachable pass is flagged, and the report suggests a harder kick if it finds one that's safe.
+
+**Only passes are judged, so a dribble through a defender is never flagged.** A defender never
+tackles a player who has the ball, and teammates never block a pass.
 
 An unreachable pass says how far short of the receiver the ball would stop. They may have run on by
 then, so if it reads differently, the report and the picture also give the least that it's short
@@ -121,6 +149,20 @@ the distance rolled:
     At its nearest, it's 0.7 m short.
 
 ## What's proved, and what's tested
+
+When a rule is proved, a computer has checked that it holds for every play that's drawn, and not
+just for those that somebody tried. In short, these are proved:
+- Everyone goes just when their cues say, and nobody jumps or beats their listed speed.
+- The ball is always with exactly one player, or traveling between two.
+- A pass meets its receiver as soon as it can, and one that can't is called unreachable.
+- A pass is only called safe if no defender can reach the ball at any millisecond on its way.
+- A suggested kick makes its pass safe, if everyone moves just as they do now.
+
+Reading your play's text is only tested, and so is writing the report and the picture. When cues
+wait on each other, the list of them is checked on every run. All of this is about players and a
+ball that behave as this page says, which real ones only roughly do.
+
+### In full
 
 The proofs cover working a play out: where everyone goes and when, and each pass's verdict. They
 don't cover reading the play's text, or writing the report and the picture. Times are in whole
@@ -157,8 +199,9 @@ that an old picture does get replaced, are only tested.
 - A pass leaves from where its passer is, at the speed that the play gives. It rolls straight, slows
   steadily, and meets its receiver at the first millisecond when it can. It's called unreachable
   exactly when it would stop before it could.
-- An unreachable pass's nearest miss is the least that it's short at any millisecond, from the kick
-  until it stops. Rounding that and putting it in words is only tested.
+- An unreachable pass has two figures: how far short it is when it stops, and the least that it's
+  short at any millisecond from the kick until then. Rounding them and putting them in words is only
+  tested.
 - A pass is called safe exactly when it arrives, and no defender can reach the ball at any
   millisecond on the way. To allow for the moments in between, reach is stretched a little: by under
   0.2 mm at the defaults, and by 3.3 cm at most.
@@ -189,7 +232,7 @@ draw nothing.
 - Which markers and pressers the report names as a pass arrives, and how far away they are.
 - That the report and the picture name each mark or press that takes no time, in line order.
 - That a run is called late just when it ends more than 0.01 s after its count is up.
-- The two figures that say how far short an unreachable pass falls, and when the second is left out.
+- How the report gives an unreachable pass's two figures, and when it leaves out the second.
 - That a pass is safe when you take its suggested kick and work the play out again.
 - That the SVG shows each player and the ball where they are, and marks each pass by its verdict,
   with no safe arrow over a flagged one and no number over another.
@@ -201,10 +244,16 @@ draw nothing.
 - The program's speed. test/marking.sh has two full teams mark and press through 500 passes, and
   test/counts.sh has routes of 200,000 stops.
 
+### Where to find them
+
 The claims are at the top of `resolve` in src/timeline.stet, and their terms are in
-src/promises.stet, src/schedule.stet, src/running.stet, src/pacing.stet, src/chasing.stet and
-src/verdict.stet. The one about marks that take no time is on `instant_chases`, below `resolve`, and
-those about saving are in src/main.stet.
+src/promises.stet, src/schedule.stet, src/running.stet, src/pacing.stet, src/chasing.stet,
+src/ball.stet and src/verdict.stet. The one about marks that take no time is on `instant_chases`,
+below `resolve`, and those about saving are in src/main.stet. `stet prove` checks them all.
+
+`stet test --scripts` runs the tests. Each module's are beside it, and src/main.tests has those of
+the command's input, exit codes and saving. The files in src/plays/ run whole plays through the
+command, with a file for each subject. src/fixtures.tests makes the generated plays.
 
 src/model.tests works generated plays out again in floats, with none of the program's geometry. It
 checks and then uses the program's leg times for a count, and takes each step of a marker or presser

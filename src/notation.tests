@@ -50,6 +50,13 @@ test "names can be in any script, with any punctuation inside" {
   }
 }
 
+test "case matters for the Turkish dotted and dotless i, and not for the rest of the name" {
+  (name, found, missed) = each(("İlkay", "İLKAY", "ilkay"), ("Yıldız", "YıLDıZ", "YILDIZ"))
+  start = "player {name} at 1,1 speed 5\npass Ana to "
+  expect complaint(start + found) == "none"
+  expect complaint(start + missed) == "5: no player is called {missed}"
+}
+
 test "only the player with the ball can pass, and only to a teammate" {
   expect complaint("pass Ana to Ben\npass Ana to Ben")
     == "5: Ana can't pass, since Ben has the ball"

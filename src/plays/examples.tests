@@ -5,6 +5,8 @@ import ../notation
 import ../picture
 import ../timeline
 
+const readme: Str = embed "../../README.md"
+const wall_pass: Str = embed "../../examples/wall-pass.play"
 const overlap: Str = embed "../../examples/overlap.play"
 const too_early: Str = embed "../../examples/too-early.play"
 const decoy: Str = embed "../../examples/decoy.play"
@@ -14,6 +16,24 @@ const stuck: Str = embed "../../examples/stuck.play"
 fn headlines(play: Str) -> List<Text> {
   result = run_command("-", input: play)
   result.stderr.lines().filter(line => not line.starts_with(" ")).map(line => Text(line))
+}
+
+// README.md has just these lines as a block of their own.
+fn is_shown(text: Str) -> Bool {
+  block = text.lines().map(line => if line.is_empty() { Text(line) } else { "    {line}" })
+  readme.contains("\n\n{block.join("\n")}\n\n")
+}
+
+test "README.md's first play runs as it's shown, and its advice works" with scenarios {
+  args = "examples/wall-pass.play -o wall-pass.svg"
+  expect is_shown(wall_pass) and is_shown("stet build\ntmp/main {args}")
+  with_tool(() => {
+    scenarios.write_file("examples/wall-pass.play", wall_pass)
+    result = run_command(args)
+    expect result.exit_code == 0 and result.stdout == "" and is_shown(result.stderr)
+    expect headlines(wall_pass.replace("wait 0.3", "kick 17 wait 0.3"))
+      == ["pass 1 (Ana to Ben): safe", "pass 2 (Ben to Ana): safe"]
+  })
 }
 
 test "each example shows what README.md says it does" with scenarios {
