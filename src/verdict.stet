@@ -167,7 +167,7 @@ pub fn judge(play: Play, tracks: [Track], kick: Kick, receiver: PlayerId) -> Ver
 const hardest_advice = 25_000  // More than this is a shot, even from an adult.
 const advice_step = 500
 
-// The numbers are NOTES.md's, and not the constants above, so that a slip in those is caught.
+// The numbers are README.md's, and not the constants above, so that a slip in those is caught.
 spec fn is_on_offer(speed: Int, kick: Kick) -> Bool {
   kick.speed < speed <= 25_000 and speed % 500 == 0
 }
